@@ -1,0 +1,99 @@
+// Decides which four-wire combinations a survey measures, and says what each one looks at.
+import math { tau }
+
+// The relay box has 16-bit addresses. Stakes count from 0 here, and from 1 wherever a user sees
+// them.
+pub type Stake = u16
+pub type StakeCount = Int where 4 <= it <= 65_536
+
+// Each level reaches deeper than the one before it.
+pub type Level = Int where it >= 1
+
+pub table Array | title: Str {
+  wenner        | "Wenner"
+  schlumberger  | "Schlumberger"
+  dipole        | "Dipole-dipole"
+}
+
+// Current passes from a to b, and the voltage is read from m to n.
+pub data Combination { level: Level, a: Stake, b: Stake, m: Stake, n: Stake }
+  where a != b and m != n and a != m and a != n and b != m and b != n
+
+pub fn Combination.stakes(self) -> [Stake; 4] { [@a, @b, @m, @n] }
+pub fn Combination.leftmost(self) -> Stake { min(min(@a, @b), min(@m, @n)) }
+pub fn Combination.rightmost(self) -> Stake { max(max(@a, @b), max(@m, @n)) }
+
+// How far each stake is from the leftmost one.
+data Offsets { a: Int, b: Int, m: Int, n: Int }
+
+// In each layout m is nearer to a than n is, so that the voltage is positive.
+fn Array.offsets(self, level: Level) -> Offsets {
+  match self {
+    :wenner => Offsets { a: 0, m: level, n: 2 * level, b: 3 * level }
+    :schlumberger => Offsets { a: 0, m: level, n: level + 1, b: 2 * level + 1 }
+    :dipole => Offsets { b: 0, a: 1, m: level + 1, n: level + 2 }
+  }
+}
+
+// Returns every position of the array that fits on the line, level by level and from left to right.
+pub fn combinations(array: Array, stakes: StakeCount, levels: Level) -> List<Combination> {
+  claim every planned in result { planned.rightmost() < stakes and planned.level <= levels }
+
+  // Nothing is planned twice.
+  claim every i in 0..result.size {
+    every j in 0..i { result[j] != result[i] }
+  }
+
+  var planned = List<Combination>()
+  for level in 1..min(levels, stakes) + 1 {
+    invariant every earlier in planned { earlier.level < level }
+
+    Offsets { a, b, m, n } = array.offsets(level)
+    for left in 0..stakes - max(b, n) {
+      invariant every earlier in planned {
+        earlier.level < level or (earlier.level == level and earlier.a < left + a)
+      }
+
+      planned.push(Combination {
+        level,
+        a: u16(left + a),
+        b: u16(left + b),
+        m: u16(left + m),
+        n: u16(left + n),
+      })
+    }
+  }
+
+  planned
+}
+
+// In uniform ground, this is proportional to the part of the voltage that comes from below `depth`.
+// Lengths are in stake spacings.
+fn Combination.signal_below(self, depth: F64) -> F64 {
+  pair_signal(@a, @m, depth)
+    - pair_signal(@b, @m, depth)
+    - pair_signal(@a, @n, depth)
+    + pair_signal(@b, @n, depth)
+}
+
+fn pair_signal(source: Stake, probe: Stake, depth: F64) -> F64 {
+  distance = F64(source) - F64(probe)
+  1.0 / (distance * distance + 4.0 * depth * depth).sqrt()
+}
+
+// The length in meters that turns this combination's resistance into an apparent resistivity.
+pub fn Combination.geometric_factor(self, spacing: F64) -> F64 {
+  tau * spacing / @signal_below(0.0)
+}
+
+// The depth in meters that half of the signal comes from above (Edwards, 1977).
+pub fn Combination.median_depth(self, spacing: F64) -> F64 {
+  half = @signal_below(0.0) / 2.0
+  var shallow = 0.0, deep = F64(@rightmost() - @leftmost())
+  for _ in 0..40 {
+    middle = (shallow + deep) / 2.0
+    if @signal_below(middle) > half { shallow = middle } else { deep = middle }
+  }
+
+  shallow * spacing
+}
