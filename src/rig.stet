@@ -1,0 +1,70 @@
+// The driver. Only this module gives the instrument commands, and it keeps track of each stake's
+// rest.
+import ./instrument { Counts, Current, Gain, Instrument, Millis, Polarity, SourceOutput }
+import ./plan { Combination, Stake, StakeCount }
+
+// The current is left on for this long before it's read, so that the ground settles.
+pub const pulse_millis = 250
+
+pub type Rig {
+  pub readonly rest: Millis,
+  pub readonly rested_at: List<Millis>,  // when each stake may next be connected to the voltmeter
+}
+
+pub data Sample { source: SourceOutput, counts: Counts }
+
+// The box has to be as it is when it's switched on, with no current and every relay open.
+pub fn Rig.new(stakes: StakeCount, rest: Millis) -> Rig {
+  Rig { rest, rested_at: List.filled(stakes, 0) }
+}
+
+pub fn now() -> Millis { Instrument.now() }
+
+fn Rig.begin_rest(edit self, stake: Stake, opened: Millis) {
+  @rested_at[stake] = max(@rested_at[stake], opened + @rest)
+}
+
+// Passes a small current into `stake`, and out through the others from `first` to `last`.
+pub fn Rig.test_contact(edit self, stake: Stake, first: Stake, last: Stake) -> SourceOutput {
+  Instrument.close_relay(:a, stake)
+  for other in Int(first)..Int(last) + 1 {
+    if other != stake { Instrument.close_relay(:b, u16(other)) }
+  }
+
+  Instrument.source_on(:ma1, :forward)
+  Instrument.wait_until(Instrument.now() + pulse_millis)
+  output = Instrument.read_source()
+  Instrument.source_off()
+
+  opened = Instrument.open_relays()
+  @begin_rest(stake, opened)
+  for other in Int(first)..Int(last) + 1 { @begin_rest(u16(other), opened) }
+  output
+}
+
+// Waits until the voltage stakes have rested, and connects all four. Returns how long it waited.
+pub fn Rig.connect(self, combination: Combination) -> Millis {
+  rested = max(@rested_at[combination.m], @rested_at[combination.n])
+  waited = max(rested - Instrument.now(), 0)
+  Instrument.wait_until(rested)
+  Instrument.close_relay(:a, combination.a)
+  Instrument.close_relay(:b, combination.b)
+  Instrument.close_relay(:m, combination.m)
+  Instrument.close_relay(:n, combination.n)
+  waited
+}
+
+// Reads the connected stakes during one pulse of current.
+pub fn pulse(current: Current, polarity: Polarity, gain: Gain) -> Sample {
+  Instrument.source_on(current, polarity)
+  Instrument.wait_until(Instrument.now() + pulse_millis)
+  sample = Sample { source: Instrument.read_source(), counts: Instrument.read_voltmeter(gain) }
+  Instrument.source_off()
+  sample
+}
+
+pub fn Rig.disconnect(edit self, combination: Combination) {
+  opened = Instrument.open_relays()
+  @begin_rest(combination.a, opened)
+  @begin_rest(combination.b, opened)
+}
