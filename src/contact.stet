@@ -1,0 +1,68 @@
+// Finds how well each stake touches the soil.
+//
+// The source only sees a whole circuit. So a stake is tested against its neighbors in parallel,
+// which add little to its own resistance.
+import ./instrument { SourceOutput }
+import ./rig { Rig }
+
+const neighbors = 8
+pub const max_good_ohms = 5000
+pub const max_usable_ohms = 50_000
+
+// The ohms include the rest of the test's circuit, so they're a little high.
+pub type Contact =
+  | good(ohms: Int)
+  | dry(ohms: Int)      // It's used, but it limits the current and adds noise.
+  | too_dry(ohms: Int)  // It isn't used.
+  | loose               // No current passed.
+
+fn judge(output: SourceOutput) -> Contact {
+  if output.microamps == 0 { return :loose }
+  ohms = Int(output.millivolts) * 1000 / Int(output.microamps)
+  if ohms <= max_good_ohms {
+    :good(ohms)
+  } else if ohms <= max_usable_ohms {
+    :dry(ohms)
+  } else {
+    :too_dry(ohms)
+  }
+}
+
+// Returns none for a stake that can't be used.
+pub fn Contact.usable_ohms(self) -> Int? {
+  match self {
+    :good(ohms) | :dry(ohms) => ohms
+    :too_dry(_) | :loose => none
+  }
+}
+
+pub fn Contact.needs_water(self) -> Bool { self is not :good(_) }
+
+// Puts the better contact first.
+fn Contact.rank(self) -> Int {
+  match self {
+    :good(ohms) | :dry(ohms) | :too_dry(ohms) => ohms
+    :loose => Int.max_value()
+  }
+}
+
+// Returns the contact of each of the rig's stakes.
+pub fn test_all(edit driver: Rig) -> List<Contact> {
+  stakes = driver.rested_at.size
+  var contacts = List<Contact>()
+  for stake in 0..stakes {
+    first = max(min(stake - neighbors / 2, stakes - 1 - neighbors), 0)
+    last = min(first + neighbors, stakes - 1)
+    contacts.push(judge(driver.test_contact(u16(stake), u16(first), u16(last))))
+  }
+
+  // A good stake in a dry patch gets the blame for its neighbors, so it has a second try.
+  best = contacts.find_min_by(contact => contact.rank()) else panic("a line has stakes")
+  for stake in 0..stakes {
+    if stake == best or not contacts[stake].needs_water() { continue }
+    again = judge(driver.test_contact(u16(stake), u16(best), u16(best)))
+    if again.rank() < contacts[stake].rank() { contacts[stake] = again }
+  }
+
+  contacts
+}

@@ -1,0 +1,55 @@
+import ./instrument { Instrument }
+import ./simulator { Simulator }
+import ./site { Site }
+
+fn contacts_of(ohms: [F64]) -> List<Contact> {
+  var field = Site { stakes: ohms.size }
+  for stake, value in ohms { field.contact_ohms[u16(stake)] = value }
+  var driver = Rig(field.stakes, 1000)
+  with Instrument = Simulator(field, 1000) { test_all(edit driver) }
+}
+
+const loose = F64.infinity()
+
+test "each limit belongs to the better kind" {
+  expect judge(SourceOutput { microamps: 1000, millivolts: 5000 }) == :good(5000)
+  expect judge(SourceOutput { microamps: 1000, millivolts: 5001 }) == :dry(5001)
+  expect judge(SourceOutput { microamps: 1000, millivolts: 50_000 }) == :dry(50_000)
+  expect judge(SourceOutput { microamps: 1000, millivolts: 50_001 }) == :too_dry(50_001)
+}
+
+test "a bad stake is found wherever it is, and its neighbors aren't blamed" {
+  var ohms = List.filled(12, 800.0)
+  bad = each(0..12)
+  (value, expected) = each(
+    (20_000.0, Contact.dry(20_100)),
+    (399_900.0, Contact.too_dry(400_000)),
+    (loose, Contact.loose),
+  )
+  ohms[bad] = value
+  contacts = contacts_of(ohms)
+  expect contacts[bad] == expected
+  expect contacts.count(contact => contact.needs_water()) == 1
+}
+
+test "a good stake among loose ones is cleared by its second try" {
+  var ohms = List.filled(20, loose)
+  for stake in [0, 1, 14] { ohms[stake] = 800.0 }
+  contacts = contacts_of(ohms)
+  expect contacts[14] == :good(1600)
+  expect contacts.count(contact => contact == :loose) == 17
+}
+
+test "a line with no contact at all" {
+  expect contacts_of([loose, loose, loose, loose]) == [:loose, :loose, :loose, :loose]
+}
+
+type Ohms = Int where 1 <= it <= 150_000
+
+test "no stake looks better than it is, or worse than its neighbors explain" (values: [Ohms; 9]) {
+  contacts = contacts_of(values.map(value => F64(value)))
+  worst = values.max() else panic("there are values")
+  for stake, value in values {
+    expect value <= contacts[stake].rank() <= value + worst / 8 + 1
+  }
+}
