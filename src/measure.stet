@@ -1,0 +1,136 @@
+// Takes one reading from four connected stakes: picks the current and the gain, and then repeats a
+// cycle of reversals until the results agree.
+import ./instrument { Counts, Current, Gain, Polarity, full_scale, max_millivolts, relay_millis }
+import ./rig
+
+pub type Percent = Int where 1 <= it <= 100
+
+pub data Reading { micro_ohms: Int, current: Current, gain: Gain, cycles: Int }
+
+pub type Omission =
+  | no_current  // The source couldn't hold its current.
+  | overload    // The voltmeter was out of range at its lowest gain.
+  | weak        // The voltage was too few counts to tell whether the cycles agree.
+  | backwards   // The voltage had the wrong sign.
+  | unsteady    // The cycles never agreed.
+
+const agreeing_cycles = 3
+pub const max_cycles = 12
+
+// In this order a steady natural voltage cancels, and so does a steady drift in it.
+const reversals: [Polarity; 4] = [:forward, :reversed, :reversed, :forward]
+
+// How long a reading takes if all goes well: the relays, two trial pulses, and the fewest cycles.
+pub const quickest_millis = 5 * relay_millis + (2 + agreeing_cycles * 4) * rig.pulse_millis
+
+// Returns the largest current that needs at most 90% of the source's voltage.
+fn largest_current(loop_ohms: Int) -> Current? {
+  Current.all.last_where(current => current.microamps * loop_ohms / 1000 <= max_millivolts * 9 / 10)
+}
+
+// Returns the highest gain that leaves a quarter of the range spare, given the peak at the lowest.
+fn highest_gain(peak_counts: Int) -> Gain? {
+  Gain.all.last_where(gain => (peak_counts + 1) * gain.factor <= full_scale * 3 / 4)
+}
+
+fn is_held(sample: rig.Sample, current: Current) -> Bool {
+  Int(sample.source.microamps) * 100 >= current.microamps * 99
+}
+
+// Steps the current down until the source can hold it and the voltmeter has room for it.
+fn find_range(loop_ohms: Int) -> (Current, Gain) {
+  var current = largest_current(loop_ohms) else fail Omission.no_current
+  loop {
+    // The natural voltage adds to the signal in one of the two polarities.
+    forward = rig.pulse(current, :forward, :x1)
+    reversed = rig.pulse(current, :reversed, :x1)
+    has_current = is_held(forward, current) and is_held(reversed, current)
+    if has_current
+        and highest_gain(max(forward.counts.abs(), reversed.counts.abs())) is some(gain) {
+      return (current, gain)
+    }
+
+    current = Current.all.get(Int(current) - 1)
+      else fail if has_current { Omission.overload } else { Omission.no_current }
+  }
+}
+
+// Adds up the part of a cycle's four voltages that follows the current.
+fn driven_counts(counts: [Counts; 4]) -> Int {
+  claim every signal: Int, natural: Int, drift: Int {
+    if counts[0] == reversals[0].sign * signal + natural
+        and counts[1] == reversals[1].sign * signal + natural + drift
+        and counts[2] == reversals[2].sign * signal + natural + 2 * drift
+        and counts[3] == reversals[3].sign * signal + natural + 3 * drift {
+      result == 4 * signal
+    }
+  }
+
+  counts[0] - counts[1] - counts[2] + counts[3]
+}
+
+// Returns the resistance in micro-ohms, or none if the voltmeter went out of range.
+fn run_cycle(current: Current, gain: Gain) -> Int? {
+  var counts: [Counts; 4] = [0; 4], microamps = 0
+  for index, polarity in reversals {
+    sample = rig.pulse(current, polarity, gain)
+    if not is_held(sample, current) { fail Omission.no_current }
+    counts[index] = sample.counts
+    microamps += sample.source.microamps
+  }
+
+  if counts.any(count => count.abs() == full_scale) { return none }
+  driven_counts(counts) * gain.microvolts_per_count * 1_000_000 / microamps
+}
+
+// Returns the mean of three cycles if they agree. `step` is what one count is worth. It's added to
+// their spread, or else a signal of a few counts would agree with itself by rounding.
+fn agreed_value(cycles: [Int; agreeing_cycles], step: Int, tolerance: Percent) -> Int? {
+  require step > 0
+
+  claim (result is not none) == every one in cycles {
+    every other in cycles { (one - other + step) * 100 <= tolerance * other }
+  }
+
+  claim if result is some(mean) {
+    mean > 0 and every cycle in cycles { (cycle - mean).abs() * 100 <= tolerance * mean }
+  }
+
+  [first, second, third] = cycles
+  (low, high) = (min(first, min(second, third)), max(first, max(second, third)))
+  if (high - low + step) * 100 > tolerance * low { return none }
+  (first + second + third) / 3
+}
+
+fn micro_ohms_per_count(current: Current, gain: Gain) -> Int {
+  (gain.microvolts_per_count * 1_000_000).ceil_div(current.microamps)
+}
+
+// A signal is weak if rounding alone takes up half of the tolerance.
+fn why_no_agreement(cycles: [Int], step: Int, tolerance: Percent) -> Omission {
+  if cycles.all(cycle => cycle.abs() * tolerance < 2 * step * 100) { return :weak }
+  if cycles.all(cycle => cycle < 0) { :backwards } else { :unsteady }
+}
+
+// `loop_ohms` is what the contact tests found for the two current stakes together.
+pub fn take_reading(loop_ohms: Int, tolerance: Percent) -> Reading {
+  (current, first_gain) = find_range(loop_ohms)
+  var gain = first_gain, cycles = List<Int>()
+  for count in 1..max_cycles + 1 {
+    cycle = run_cycle(current, gain) else {
+      gain = Gain.all.get(Int(gain) - 1) else fail Omission.overload
+      cycles.clear()
+      continue
+    }
+
+    cycles.push(cycle)
+    [first, second, third] = cycles.last_items(agreeing_cycles) else continue
+    step = micro_ohms_per_count(current, gain)
+    if agreed_value([first, second, third], step, tolerance) is some(micro_ohms) {
+      return Reading { micro_ohms, current, gain, cycles: count }
+    }
+  }
+
+  if cycles.size < agreeing_cycles { fail Omission.unsteady }
+  fail why_no_agreement(cycles, micro_ohms_per_count(current, gain), tolerance)
+}
