@@ -114,6 +114,8 @@ fn why_no_agreement(cycles: [Int], step: Int, tolerance: Percent) -> Omission {
 
 // `loop_ohms` is what the contact tests found for the two current stakes together.
 pub fn take_reading(loop_ohms: Int, tolerance: Percent) -> Reading {
+  claim rig.is_source_off()
+
   (current, first_gain) = find_range(loop_ohms)
   var gain = first_gain, cycles = List<Int>()
   for count in 1..max_cycles + 1 {

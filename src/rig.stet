@@ -26,8 +26,16 @@ fn Rig.begin_rest(edit self, stake: Stake, opened: Millis) {
 
 // Passes a small current into `stake`, and out through the others from `first` to `last`.
 pub fn Rig.test_contact(edit self, stake: Stake, first: Stake, last: Stake) -> SourceOutput {
+  claim is_source_off() and are_relays_open() and @knows_every_rest()
+  claim @rest == old @rest and @rested_at.size == old @rested_at.size
+  claim every other in 0..@rested_at.size { @rested_at[other] >= (old @rested_at)[other] }
+
   Instrument.close_relay(:a, stake)
   for other in Int(first)..Int(last) + 1 {
+    invariant every Instrument.close_relay(_, closed) returned _ {
+      closed == stake or first <= closed <= last
+    }
+
     if other != stake { Instrument.close_relay(:b, u16(other)) }
   }
 
@@ -38,7 +46,15 @@ pub fn Rig.test_contact(edit self, stake: Stake, first: Stake, last: Stake) -> S
 
   opened = Instrument.open_relays()
   @begin_rest(stake, opened)
-  for other in Int(first)..Int(last) + 1 { @begin_rest(u16(other), opened) }
+  for other in Int(first)..Int(last) + 1 {
+    invariant stake < @rested_at.size and @rested_at[stake] >= opened + @rest
+    invariant every done in Int(first)..other {
+      done < @rested_at.size and @rested_at[done] >= opened + @rest
+    }
+
+    @begin_rest(u16(other), opened)
+  }
+
   output
 }
 
@@ -67,4 +83,43 @@ pub fn Rig.disconnect(edit self, combination: Combination) {
   opened = Instrument.open_relays()
   @begin_rest(combination.a, opened)
   @begin_rest(combination.b, opened)
+}
+
+// These say what the instrument's commands so far add up to.
+
+pub spec fn is_source_off() -> Bool {
+  after Instrument.source_on(_, _) returned _ { Instrument.source_off called }
+}
+
+pub spec fn are_relays_open() -> Bool {
+  after Instrument.close_relay(_, _) returned _ { Instrument.open_relays called }
+}
+
+pub spec fn is_disconnected(stake: Stake) -> Bool {
+  after Instrument.close_relay(_, closed) returned _ {
+    closed != stake or Instrument.open_relays called
+  }
+}
+
+// Each time that the stake was connected to the source, the relays were then opened, and the driver
+// has waited until at least `rest` after that.
+pub spec fn has_rested(stake: Stake, rest: Millis) -> Bool {
+  after Instrument.close_relay(bus, closed) returned _ {
+    if closed == stake and bus is :a | :b {
+      any Instrument.open_relays() returned opened {
+        any Instrument.wait_until(time) returned _ { time >= opened + rest }
+      }
+    }
+  }
+}
+
+// `rested_at` allows for every time that a stake was connected to the source.
+pub spec fn Rig.knows_every_rest(self) -> Bool {
+  after Instrument.close_relay(bus, stake) returned _ {
+    if bus is :a | :b {
+      any Instrument.open_relays() returned opened {
+        stake < @rested_at.size and @rested_at[stake] >= opened + @rest
+      }
+    }
+  }
 }

@@ -1,0 +1,101 @@
+// Runs a whole survey on the instrument: the contact tests, and then the readings.
+import ./contact { Contact }
+import ./instrument { Instrument, Millis }
+import ./measure
+import ./plan { Combination, Stake, StakeCount }
+import ./rig { Rig }
+
+pub type Outcome =
+  | reading(measure.Reading)
+  | bad_contact(Stake)  // It wasn't tried, because this stake can't be used.
+  | omitted(measure.Omission)
+
+// `started` is none for a combination that wasn't tried.
+pub data Entry { combination: Combination, started: Millis?, outcome: Outcome }
+
+pub data Survey {
+  contacts: List<Contact>,
+  entries: List<Entry>,  // level by level, and from left to right
+  finished: Millis,
+  waited: Millis,  // for stakes to rest
+}
+
+fn unusable_stake(contacts: [Contact], combination: Combination) -> Stake? {
+  combination.stakes().first_where(stake => contacts[stake].usable_ohms() is none)
+}
+
+fn loop_ohms(contacts: [Contact], combination: Combination) -> Int {
+  [combination.a, combination.b].sum(
+    stake => contacts[stake].usable_ohms() else panic("only usable stakes are tried")
+  )
+}
+
+spec fn times_listed(entries: [Entry], combination: Combination) -> Int {
+  entries.count(entry => entry.combination == combination)
+}
+
+pub fn run(
+  stakes: StakeCount,
+  planned: [Combination],
+  rest: Millis,
+  tolerance: measure.Percent,
+) -> Survey {
+  // No stake is ever on two buses, so none is on both the source and the voltmeter.
+  claim before Instrument.close_relay(_, stake) { rig.is_disconnected(stake) }
+
+  // No relay switches under current, and nor does the source's polarity.
+  claim before Instrument.close_relay(_, _) { rig.is_source_off() }
+  claim before Instrument.open_relays() { rig.is_source_off() }
+  claim before Instrument.source_on(_, _) { rig.is_source_off() }
+
+  // A stake that carried current rests before it measures.
+  claim before Instrument.close_relay(bus, stake) {
+    if bus is :m | :n { rig.has_rested(stake, rest) }
+  }
+
+  // The line is safe to touch afterward.
+  claim rig.is_source_off() and rig.are_relays_open()
+
+  // Every planned combination appears exactly once.
+  claim every combination: Combination {
+    times_listed(result.entries, combination) == planned.count_of(combination)
+  }
+
+  var driver = Rig(stakes, rest)
+  contacts = contact.test_all(edit driver)
+
+  var entries = List<Entry>(), usable = List<Combination>()
+  for at, combination in planned {
+    invariant every any_one: Combination {
+      times_listed(entries, any_one) + usable.count_of(any_one) == planned[..at].count_of(any_one)
+    }
+
+    if unusable_stake(contacts, combination) is some(stake) {
+      entries.push(Entry { combination, started: none, outcome: :bad_contact(stake) })
+    } else {
+      usable.push(combination)
+    }
+  }
+
+  var waited = 0
+  for at, combination in usable {
+    invariant driver.knows_every_rest() and rig.is_source_off() and rig.are_relays_open()
+    invariant every any_one: Combination {
+      times_listed(entries, any_one) + usable[at..].count_of(any_one) == planned.count_of(any_one)
+    }
+
+    waited += driver.connect(combination)
+    started = rig.now()
+    outcome = Outcome.reading(
+      measure.take_reading(loop_ohms(contacts, combination), tolerance)
+    ) catch reason {
+      :omitted(reason)
+    }
+
+    driver.disconnect(combination)
+    entries.push(Entry { combination, started, outcome })
+  }
+
+  entries.sort_by(entry => (entry.combination.level, entry.combination.leftmost()))
+  Survey { contacts, entries, finished: rig.now(), waited }
+}

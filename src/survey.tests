@@ -1,0 +1,56 @@
+import ./ground
+import ./simulator { Simulator }
+import ./site { Site, Wall }
+
+type FewStakes = Int where 4 <= it <= 12
+type Seconds = Int where 0 <= it <= 120
+
+table Soil | ohms: F64 {
+  damp     | 700.0
+  dry      | 30_000.0
+  dust     | 900_000.0
+  loose    | F64.infinity()
+}
+
+fn survey_of(field: Site, planned: [Combination], rest: Millis) -> Survey {
+  with Instrument = Simulator(field, rest) { run(field.stakes, planned, rest, 2) }
+}
+
+// The simulator panics if a safety rule is broken.
+test "every combination is accounted for, whatever the stakes are like" (
+  stakes: FewStakes,
+  array: plan.Array,
+  rest: Seconds,
+  odd_stakes: List<(u8, Soil)>,
+  is_noisy: Bool,
+) {
+  var field = Site { stakes, noise_microvolts: if is_noisy { 5000.0 } else { 20.0 } }
+  for (stake, soil) in odd_stakes.first_items(3) {
+    field.contact_ohms[u16(Int(stake) % stakes)] = soil.ohms
+  }
+
+  planned = plan.combinations(array, stakes, 8)
+  survey = survey_of(field, planned, rest * 1000)
+  expect survey.entries.map(entry => entry.combination) == planned
+
+  for entry in survey.entries {
+    bad = entry.combination.stakes()
+      .filter(stake => (field.contact_ohms.get(stake) else 0.0) > 50_000.0)
+    match entry.outcome {
+      :bad_contact(stake) => expect bad.has(stake) and entry.started is none
+      :reading(_) => expect bad.is_empty()
+      :omitted(_) =>
+        expect bad.is_empty() and (is_noisy or rest < 30 or field.contact_ohms.size > 0)
+    }
+  }
+}
+
+test "the readings match the ground" {
+  wall = Wall { left: 3.0, right: 4.0, top: 0.3, bottom: 1.2, resistivity: 1500.0 }
+  field = Site { stakes: 14, walls: [wall], contact_ohms: Map.of_pairs([(u16(5), 20_000.0)]) }
+  for entry in survey_of(field, plan.combinations(each(plan.Array.all), 14, 4), 30_000).entries {
+    expect entry.outcome is :reading(reading)
+      and (F64(reading.micro_ohms) / 1.0e6 / ground.ohms(field, entry.combination) - 1.0).abs()
+        < 0.01
+  }
+}
