@@ -1,20 +1,29 @@
 // wallsurvey [OPTIONS] SITE
 //
-// Reads a site file, and prints the combinations that a survey of it would measure.
+// Reads a site file, surveys it with a simulated instrument, and prints what was found.
 import cli
 import io
 import system
+import ./instrument { Instrument }
+import ./measure
 import ./plan
+import ./report
+import ./simulator { Simulator }
 import ./site
+import ./survey
 
 // Surveys a simulated row of stakes for buried walls.
 data Options {
-  site: cli.FileOrDash,         // the stakes and the ground under them, or - for standard input
-  array: plan.Array = :wenner,  // how the four stakes of a reading are laid out
-  levels: plan.Level = 8,       // how many depths to measure
+  site: cli.FileOrDash,            // the stakes and the ground under them, or - for standard input
+  array: plan.Array = :wenner,     // how the four stakes of a reading are laid out
+  levels: plan.Level = 8,          // how many depths to measure
+  rest: u32 = 30,                  // how long a stake rests between carrying current and measuring
+  tolerance: measure.Percent = 2,  // how closely three cycles in a row have to agree
 }
 
-Options is cli.Cli { site as "SITE", array as "--array" }
+Options is cli.Cli {
+  site as "SITE", array as "--array", rest as "--rest SECONDS", tolerance as "--tolerance PERCENT"
+}
 
 data BadInput { message: Text }
 
@@ -34,14 +43,21 @@ fn main() -> u8 {
     return io.report(2, "wallsurvey: {system.unquoted_line(e.message)}")
   }
 
-  var text = ""
-  for planned in plan.combinations(options.array, field.stakes, options.levels) {
-    text.add(planned.stakes().map(stake => "{Int(stake) + 1}").join(" ") + "\n")
+  planned = plan.combinations(options.array, field.stakes, options.levels)
+  rest = Int(options.rest) * 1000
+  done = with Instrument = Simulator(field, rest) {
+    survey.run(field.stakes, planned, rest, options.tolerance)
   }
 
-  io.with_stdout(add => add(text)) catch e {
+  parts = [
+    report.readings(done, field.spacing),
+    report.watering(done.contacts),
+    report.summary(done),
+  ]
+  io.with_stdout(add => add(parts.join("\n"))) catch e {
     return io.report(3, "wallsurvey: the output is incomplete: {e}")
   }
 
+  if done.reading_count() == 0 { return io.report(1, "wallsurvey: no reading could be taken") }
   0
 }

@@ -5,11 +5,36 @@ fn with_tool(scene: fn()) {
   scenarios.run(main, autostart: false, files: [("five", "stakes 5\n")], scene)
 }
 
-test "prints the plan" with scenarios {
+test "prints a row for each combination, and the stakes to water" with scenarios {
   with_tool(() => {
-    expect run_command("five") == CommandResult { stdout: "1 4 2 3\n2 5 3 4\n" }
-    expect run_command("- --array dipole", input: "stakes 4")
-      == CommandResult { stdout: "2 1 3 4\n" }
+    result =
+      run_command("- --array dipole", input: "stakes 6\nnoise 0\nstake 2 9000\nstake 6 loose")
+    expect result.exit_code == 0 and result.stderr == ""
+    expect result.stdout == """
+      Level     A     B     M     N     Time Current Gain Cycles      Ohms     Ohm-m
+          1     2     1     3     4  0:00:32   10 mA   16      3     10.61     100.0
+          1     3     2     4     5  0:00:36   10 mA   16      3     10.61     100.0
+          1     4     3     5     6        -  omitted: stake 6 has no contact
+          2     2     1     4     5  0:00:39   10 mA   64      3     2.653     100.0
+          2     3     2     5     6        -  omitted: stake 6 has no contact
+          3     2     1     5     6        -  omitted: stake 6 has no contact
+
+      Water these stakes:
+        stake 2: dry, about 9 kΩ
+        stake 6: no contact, so check its clip and push it in too
+
+      6 planned, 3 read, 3 omitted.
+      It took 0:00:43, of which 0:00:29 was waiting for stakes to rest.
+
+      """
+  })
+}
+
+test "a survey with no readings says why, and exits with 1" with scenarios {
+  with_tool(() => {
+    result = run_command("-", input: "stakes 4\ncontact 80000")
+    expect result.exit_code == 1 and result.stderr == "wallsurvey: no reading could be taken\n"
+    expect result.stdout.contains("omitted: stake 1 is too dry")
   })
 }
 
@@ -23,6 +48,8 @@ test "a wrong site or option is refused" with scenarios {
     }
 
     expect run_command("five --levels 0").exit_code == 2
+    expect run_command("five --rest -1").exit_code == 2
+    expect run_command("five --tolerance 0").exit_code == 2
     expect run_command("five --array pole").exit_code == 2
   })
 }

@@ -7,6 +7,8 @@ pub type Percent = Int where 1 <= it <= 100
 
 pub data Reading { micro_ohms: Int, current: Current, gain: Gain, cycles: Int }
 
+pub fn Reading.ohms(self) -> F64 { F64(@micro_ohms) / 1.0e6 }
+
 pub type Omission =
   | no_current  // The source couldn't hold its current.
   | overload    // The voltmeter was out of range at its lowest gain.

@@ -20,6 +20,8 @@ pub data Survey {
   waited: Millis,  // for stakes to rest
 }
 
+pub fn Survey.reading_count(self) -> Int { @entries.count(entry => entry.outcome is :reading(_)) }
+
 fn unusable_stake(contacts: [Contact], combination: Combination) -> Stake? {
   combination.stakes().first_where(stake => contacts[stake].usable_ohms() is none)
 }

@@ -20,7 +20,7 @@ expect_text() {
 
 echo 'stakes 5' > site
 expect_exit 0 "$PROGRAM" site
-expect_text out '2 5 3 4'
+expect_text out '2 planned, 2 read, 0 omitted'
 
 expect_exit 2 "$PROGRAM" missing
 expect_text err 'no such file or folder'
