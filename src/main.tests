@@ -25,6 +25,7 @@ test "prints a row for each combination, and the stakes to water" with scenarios
 
       6 planned, 3 read, 3 omitted.
       It took 0:00:43, of which 0:00:29 was waiting for stakes to rest.
+      In the table's order, the waiting would have been about 0:00:29.
 
       """
   })

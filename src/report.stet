@@ -103,4 +103,5 @@ pub fn summary(done: Survey) -> Text {
   (planned, taken) = (done.entries.size, done.reading_count())
   "{planned} planned, {taken} read, {planned - taken} omitted.\n"
     + "It took {clock_time(done.finished)}, of which {clock_time(done.waited)} was waiting for stakes to rest.\n"
+    + "In the table's order, the waiting would have been about {clock_time(done.unordered_waiting)}.\n"
 }

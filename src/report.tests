@@ -24,6 +24,7 @@ test "each outcome has its row" {
     entries,
     finished: 0,
     waited: 0,
+    unordered_waiting: 0,
   }
 
   expect readings(done, 1.0) == """

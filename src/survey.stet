@@ -4,6 +4,7 @@ import ./instrument { Instrument, Millis }
 import ./measure
 import ./plan { Combination, Stake, StakeCount }
 import ./rig { Rig }
+import ./schedule
 
 pub type Outcome =
   | reading(measure.Reading)
@@ -17,7 +18,8 @@ pub data Survey {
   contacts: List<Contact>,
   entries: List<Entry>,  // level by level, and from left to right
   finished: Millis,
-  waited: Millis,  // for stakes to rest
+  waited: Millis,             // for stakes to rest
+  unordered_waiting: Millis,  // what was forecast for the plan's own order
 }
 
 pub fn Survey.reading_count(self) -> Int { @entries.count(entry => entry.outcome is :reading(_)) }
@@ -79,11 +81,20 @@ pub fn run(
     }
   }
 
+  forecast = schedule.Timeline {
+    now: rig.now(),
+    rested_at: driver.rested_at,
+    rest,
+    duration: measure.quickest_millis,
+  }
+
+  order = schedule.arrange(usable, forecast)
+
   var waited = 0
-  for at, combination in usable {
+  for at, combination in order {
     invariant driver.knows_every_rest() and rig.is_source_off() and rig.are_relays_open()
     invariant every any_one: Combination {
-      times_listed(entries, any_one) + usable[at..].count_of(any_one) == planned.count_of(any_one)
+      times_listed(entries, any_one) + order[at..].count_of(any_one) == planned.count_of(any_one)
     }
 
     waited += driver.connect(combination)
@@ -99,5 +110,11 @@ pub fn run(
   }
 
   entries.sort_by(entry => (entry.combination.level, entry.combination.leftmost()))
-  Survey { contacts, entries, finished: rig.now(), waited }
+  Survey {
+    contacts,
+    entries,
+    finished: rig.now(),
+    waited,
+    unordered_waiting: forecast.waiting(usable),
+  }
 }

@@ -54,3 +54,8 @@ test "the readings match the ground" {
         < 0.01
   }
 }
+
+test "an ordinary survey only waits once, after its contact tests" {
+  survey = survey_of(Site { stakes: 32 }, plan.combinations(each(plan.Array.all), 32, 8), 30_000)
+  expect survey.reading_count() == survey.entries.size and survey.waited < 30_000
+}
