@@ -17,13 +17,16 @@ data Options {
   site: cli.FileOrDash,            // the stakes and the ground under them, or - for standard input
   array: plan.Array = :wenner,     // how the four stakes of a reading are laid out
   levels: plan.Level = 8,          // how many depths to measure
-  rest: u32 = 30,                  // how long a stake rests between carrying current and measuring
+  rest: RestSeconds = 30,          // how long a stake rests between carrying current and measuring
   tolerance: measure.Percent = 2,  // how closely three cycles in a row have to agree
 }
 
 Options is cli.Cli {
   site as "SITE", array as "--array", rest as "--rest SECONDS", tolerance as "--tolerance PERCENT"
 }
+
+// A day is far more than a stake needs, and keeps the longest survey's clock from overflowing.
+type RestSeconds = Int where 0 <= it <= 86_400
 
 data BadInput { message: Text }
 
@@ -44,7 +47,7 @@ fn main() -> u8 {
   }
 
   planned = plan.combinations(options.array, field.stakes, options.levels)
-  rest = Int(options.rest) * 1000
+  rest = options.rest * 1000
   done = with Instrument = Simulator(field, rest) {
     survey.run(field.stakes, planned, rest, options.tolerance)
   }

@@ -50,6 +50,7 @@ test "a wrong site or option is refused" with scenarios {
 
     expect run_command("five --levels 0").exit_code == 2
     expect run_command("five --rest -1").exit_code == 2
+    expect run_command("five --rest 86401").exit_code == 2
     expect run_command("five --tolerance 0").exit_code == 2
     expect run_command("five --array pole").exit_code == 2
   })
