@@ -8,6 +8,7 @@ import ./instrument { Instrument }
 import ./measure
 import ./plan
 import ./report
+import ./section
 import ./simulator { Simulator }
 import ./site
 import ./survey
@@ -54,6 +55,8 @@ fn main() -> u8 {
 
   parts = [
     report.readings(done, field.spacing),
+    "{options.array.title} section, with stakes {field.spacing} m apart. W marks one to water.\n",
+    section.draw(done, field.spacing),
     report.watering(done.contacts),
     report.summary(done),
   ]

@@ -5,7 +5,7 @@ fn with_tool(scene: fn()) {
   scenarios.run(main, autostart: false, files: [("five", "stakes 5\n")], scene)
 }
 
-test "prints a row for each combination, and the stakes to water" with scenarios {
+test "prints a row for each combination, a section, and the stakes to water" with scenarios {
   with_tool(() => {
     result =
       run_command("- --array dipole", input: "stakes 6\nnoise 0\nstake 2 9000\nstake 6 loose")
@@ -18,6 +18,16 @@ test "prints a row for each combination, and the stakes to water" with scenarios
           2     2     1     4     5  0:00:39   10 mA   64      3     2.653     100.0
           2     3     2     5     6        -  omitted: stake 6 has no contact
           3     2     1     5     6        -  omitted: stake 6 has no contact
+
+      Dipole-dipole section, with stakes 0.5 m apart. W marks one to water.
+
+          stake  1       5
+          depth  | W | | | W
+         0.21 m    ····xx
+         0.35 m     ··xx
+         0.48 m      xx
+
+      Ohm-m:  ·· 110.0 ░░ 121.0 ▒▒ 133.1 ▓▓ 146.4 ██   xx omitted
 
       Water these stakes:
         stake 2: dry, about 9 kΩ
