@@ -13,6 +13,9 @@ import ./simulator { Simulator }
 import ./site
 import ./survey
 
+// survey.run proves the safety rules, so nothing else may reach the instrument.
+claim never uses Instrument except [survey.run]
+
 // Surveys a simulated row of stakes for buried walls.
 data Options {
   site: cli.FileOrDash,            // the stakes and the ground under them, or - for standard input

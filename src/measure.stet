@@ -117,6 +117,11 @@ fn why_no_agreement(cycles: [Int], step: Int, tolerance: Percent) -> Omission {
 // `loop_ohms` is what the contact tests found for the two current stakes together.
 pub fn take_reading(loop_ohms: Int, tolerance: Percent) -> Reading {
   claim rig.is_source_off()
+  claim if succeeds {
+    any agreed_value(_, _, allowed) returned agreed {
+      agreed == result.micro_ohms and allowed == tolerance
+    }
+  }
 
   (current, first_gain) = find_range(loop_ohms)
   var gain = first_gain, cycles = List<Int>()
