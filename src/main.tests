@@ -65,3 +65,23 @@ test "a wrong site or option is refused" with scenarios {
     expect run_command("five --array pole").exit_code == 2
   })
 }
+
+const courtyard: [u8] = embed "../sites/courtyard.site"
+
+test "the sample site's strongest readings are over its two walls" with scenarios {
+  with_tool(() => {
+    result = run_command("- --array schlumberger --levels 4", input: courtyard.utf8_lossy())
+    expect result.exit_code == 0
+    row = result.stdout.lines().first_where(line => line.starts_with("   0.85 m"))
+      else panic("no level 4")
+
+    // After the label, each column is a quarter of a meter.
+    var meters = List<F64>()
+    for column, mark in row.char_list()[10..] {
+      if mark == '█' { meters.push((F64(column) - 0.5) / 4.0) }
+    }
+
+    (first, second) = (meters.count(x => 3.5 < x < 4.5), meters.count(x => 9.5 < x < 10.7))
+    expect first > 0 and second > 0 and first + second == meters.size
+  })
+}

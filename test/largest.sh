@@ -1,0 +1,25 @@
+#!/bin/sh
+# Surveys the longest line that the box can address, and checks the printed table from outside.
+set -eu
+
+cat > site <<'END'
+stakes 65536
+wall 100 101 0.3 1.5 2000
+stake 7 20000
+stake 40000 90000
+stake 65536 loose
+END
+"$PROGRAM" site > out
+
+# Every Wenner position on 8 levels, in order, and whether it uses a stake that can't be used.
+awk 'BEGIN {
+  for (level = 1; level <= 8; level++) for (a = 1; a + 3 * level <= 65536; a++) {
+    is_bad = a + 3 * level == 65536 || (a <= 40000 && a + 3 * level >= 40000 && (40000 - a) % level == 0)
+    print level, a, a + 3 * level, a + level, a + 2 * level, is_bad ? "omitted" : "read"
+  }
+}' > expected
+awk 'NR > 1 && NF == 0 { exit } NR > 1 { print $1, $2, $3, $4, $5, $7 == "omitted:" ? "omitted" : "read" }' out > listed
+cmp expected listed
+
+test "$(grep '^  stake [0-9]*:' out | cut -d: -f1 | tr -d ' \n')" = stake7stake40000stake65536
+grep -q 'of which 0:00:[0-9]* was waiting' out
