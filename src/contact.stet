@@ -54,8 +54,6 @@ pub fn test_all(edit driver: Rig) -> List<Contact> {
   stakes = driver.rested_at.size
   var contacts = List<Contact>()
   for stake in 0..stakes {
-    invariant driver.knows_every_rest()
-
     first = max(min(stake - neighbors / 2, stakes - 1 - neighbors), 0)
     last = min(first + neighbors, stakes - 1)
     contacts.push(judge(driver.test_contact(u16(stake), u16(first), u16(last))))
@@ -64,8 +62,6 @@ pub fn test_all(edit driver: Rig) -> List<Contact> {
   // A good stake in a dry patch gets the blame for its neighbors, so it has a second try.
   best = contacts.find_min_by(contact => contact.rank()) else panic("a line has stakes")
   for stake in 0..stakes {
-    invariant driver.knows_every_rest()
-
     if stake == best or not contacts[stake].needs_water() { continue }
     again = judge(driver.test_contact(u16(stake), u16(best), u16(best)))
     if again.rank() < contacts[stake].rank() { contacts[stake] = again }

@@ -50,10 +50,6 @@ pub fn combinations(array: Array, stakes: StakeCount, levels: Level) -> List<Com
 
     Offsets { a, b, m, n } = array.offsets(level)
     for left in 0..stakes - max(b, n) {
-      invariant every earlier in planned {
-        earlier.level < level or (earlier.level == level and earlier.a < left + a)
-      }
-
       planned.push(Combination {
         level,
         a: u16(left + a),

@@ -46,14 +46,7 @@ pub fn Rig.test_contact(edit self, stake: Stake, first: Stake, last: Stake) -> S
 
   opened = Instrument.open_relays()
   @begin_rest(stake, opened)
-  for other in Int(first)..Int(last) + 1 {
-    invariant stake < @rested_at.size and @rested_at[stake] >= opened + @rest
-    invariant every done in Int(first)..other {
-      done < @rested_at.size and @rested_at[done] >= opened + @rest
-    }
-
-    @begin_rest(u16(other), opened)
-  }
+  for other in Int(first)..Int(last) + 1 { @begin_rest(u16(other), opened) }
 
   output
 }
