@@ -3,7 +3,6 @@
 // Each wall changes the logarithm of the apparent resistivity in proportion to its share of the
 // combination's sensitivity (Loke and Barker, 1995). That's right for uniform ground and for faint
 // walls, and overstates a wall that's very different from its soil.
-import arrays
 import math { pi }
 import ./plan { Combination }
 import ./site { Site }
@@ -15,10 +14,8 @@ data Cell { x: F64, z: F64, width: F64, height: F64 }
 // puts most samples where the field is strong, and still reaches far out.
 const samples = 8
 const t_step = 0.6
-const offsets: [F64; samples] = arrays.map([0, 1, 2, 3, 4, 5, 6, 7], k => sample_t(k).sinh())
-
-const weights: [F64; samples] =
-  arrays.map([0, 1, 2, 3, 4, 5, 6, 7], k => t_step * sample_t(k).cosh())
+const offsets: List<F64> = List.filled_by(samples, k => sample_t(k).sinh())
+const weights: List<F64> = List.filled_by(samples, k => t_step * sample_t(k).cosh())
 
 fn sample_t(k: Int) -> F64 { (F64(k) + 0.5) * t_step }
 
@@ -30,7 +27,7 @@ inline fn inverse_cube(x: F64, rest_squared: F64) -> F64 {
 // Integrates, across the line, the product of the current pair's field and the field that the
 // voltage pair would have if it carried the current. `stakes` has the positions of a, b, m and n.
 simd fn field_product(stakes: [F64; 4], x: F64, z: F64, nearest: F64) -> F64 {
-  [xa, xb, xm, xn] = arrays.map(stakes, stake => x - stake)
+  (xa, xb, xm, xn) = (x - stakes[0], x - stakes[1], x - stakes[2], x - stakes[3])
   var terms = [0.0; samples]
   for k in 0..samples {
     y = nearest * offsets[k]
@@ -49,8 +46,8 @@ simd fn field_product(stakes: [F64; 4], x: F64, z: F64, nearest: F64) -> F64 {
 // never is, so halving also stops at `finest`.
 fn integrate(stakes: [F64; 4], cell: Cell, finest: F64) -> F64 {
   Cell { x, z, width, height } = cell
-  [a, b, m, n] = arrays.map(stakes, stake => (x - stake).abs())
-  along = min(min(a, b), min(m, n))
+  var along = F64.infinity()
+  for stake in stakes { along = min(along, (x - stake).abs()) }
   nearest = max((along * along + z * z).sqrt(), finest / 4.0)
   if max(width, height) <= max(nearest / 4.0, finest) {
     return width * height * field_product(stakes, x, z, nearest)
@@ -69,7 +66,8 @@ fn integrate(stakes: [F64; 4], cell: Cell, finest: F64) -> F64 {
 
 // The volts from m to n for each amp from a to b.
 pub fn ohms(field: Site, combination: Combination) -> F64 {
-  stakes = arrays.map(combination.stakes(), stake => F64(stake) * field.spacing)
+  var stakes = [0.0; 4]
+  for index, stake in combination.stakes() { stakes[index] = F64(stake) * field.spacing }
   factor = combination.geometric_factor(field.spacing)
   var log_resistivity = field.soil_resistivity.ln()
   for wall in field.walls {

@@ -1,5 +1,3 @@
-import arrays
-
 type FewStakes = Int where 4 <= it <= 11
 type FewLevels = Int where 1 <= it <= 12
 
@@ -20,7 +18,8 @@ test "the plan is every choice of four stakes with the array's layout" (
   var expected = List<[Int; 5]>()
   for level in 1..=levels {
     for choice in 0..stakes.pow(4) {
-      [a, b, m, n] = arrays.map([3, 2, 1, 0], place => choice / stakes.pow(place) % stakes)
+      (a, b) = (choice / stakes.pow(3), choice / stakes.pow(2) % stakes)
+      (m, n) = (choice / stakes % stakes, choice % stakes)
       if is_laid_out(array, level, a, b, m, n) { expected.push([level, a, b, m, n]) }
     }
   }
