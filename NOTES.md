@@ -14,3 +14,22 @@
 4. Every planned combination appears exactly once, as a reading or an explained omission.
 5. A reading is only given when its repeats agree, and natural voltages don't count toward it.
 6. When the survey ends, the current is off and every relay is open.
+
+## Other rules
+- A stake needs watering if its contact is over 5 kΩ. It's still used up to 50 kΩ. Above that, its
+  combinations are omitted untried, and each names the first such stake among A, B, M and N.
+- A contact is tested against up to 8 neighbors in parallel, so it reads a little high: by an eighth on
+  an even line, and by a third on one of 4 stakes. One that isn't good is tried again against the line's
+  best stake, and gets the better result.
+- A reading gets the largest current, from 0.1 to 100 mA, that its stakes allow and that doesn't
+  overload the voltmeter, and then the highest gain that leaves a quarter of the range spare.
+- A cycle is four pulses of 250 ms: forward, reversed, reversed, forward. One that goes out of range is
+  dropped, lowers the gain, and starts the count of three again.
+- Cycles agree if their spread, plus one count of the voltmeter, is within the tolerance of the smallest.
+  So a reading is always positive. After 12 cycles the combination is omitted, and isn't tried again.
+- The table is listed by level and position. Its Time column shows the order that was used.
+- The section's five shades go in equal ratios from the lowest reading to the highest, but each covers
+  at least 10%, so that noise doesn't look like a wall. A row's depth is its median depth of
+  investigation. A line of over 35 stakes is drawn in panels.
+- In a site file, a setting or a stake that's given twice is refused. So is a number outside a generous
+  physical range, which the message gives.
