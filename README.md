@@ -12,8 +12,8 @@ Level     A     B     M     N     Time Current Gain Cycles      Ohms     Ohm-m
     1     1     4     2     3  0:06:07   50 mA    1      3     47.81     150.2
     1     2     5     3     4  0:07:42   50 mA    1      3     47.89     150.5
     …
-    1    26    29    27    28        -  omitted: stake 29 has no contact
-    1    27    30    28    29        -  omitted: stake 29 has no contact
+    1    26    29    27    28        -  omitted: stake 29 passed no current
+    1    27    30    28    29        -  omitted: stake 29 passed no current
     …
 
 Schlumberger section, with stakes 0.5 m apart. W marks one to water.
@@ -92,8 +92,8 @@ Proved of the results:
 - Nothing is planned twice, and each planned combination is in the results exactly once, as a reading
   or an omission with a reason. Printing them is only tested, and so are the choice of reason and that
   the plan leaves no position out.
-- A reading is a value on which three cycles agreed within the tolerance. That those are the latest
-  three is only tested.
+- A reading is a value on which three cycles agreed within the tolerance. That those are its latest
+  three cycles is only tested.
 - The sum of a cycle's four voltages cancels a natural voltage that's steady or drifts evenly. Pulsing in
   that order and converting to ohms are only tested.
 - The chosen order is never forecast to wait longer than the table's order.

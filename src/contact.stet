@@ -39,7 +39,7 @@ pub fn Contact.usable_ohms(self) -> Int? {
 pub fn Contact.needs_water(self) -> Bool { self is not :good(_) }
 
 // Puts the better contact first.
-fn Contact.rank(self) -> Int {
+pub fn Contact.rank(self) -> Int {
   match self {
     :good(ohms) | :dry(ohms) | :too_dry(ohms) => ohms
     :loose => Int.max_value()

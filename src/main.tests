@@ -14,10 +14,10 @@ test "prints a row for each combination, a section, and the stakes to water" wit
       Level     A     B     M     N     Time Current Gain Cycles      Ohms     Ohm-m
           1     2     1     3     4  0:00:32   10 mA   16      3     10.61     100.0
           1     3     2     4     5  0:00:36   10 mA   16      3     10.61     100.0
-          1     4     3     5     6        -  omitted: stake 6 has no contact
+          1     4     3     5     6        -  omitted: stake 6 passed no current
           2     2     1     4     5  0:00:39   10 mA   64      3     2.653     100.0
-          2     3     2     5     6        -  omitted: stake 6 has no contact
-          3     2     1     5     6        -  omitted: stake 6 has no contact
+          2     3     2     5     6        -  omitted: stake 6 passed no current
+          3     2     1     5     6        -  omitted: stake 6 passed no current
 
       Dipole-dipole section, with stakes 0.5 m apart. W marks one to water.
 

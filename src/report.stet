@@ -59,7 +59,7 @@ fn add_row(edit text: Text, entry: Entry, contacts: [Contact], spacing: F64) {
       cells.push(figure(reading.ohms() * entry.combination.geometric_factor(spacing)))
     }
     :bad_contact(stake) => {
-      trouble = if contacts[stake] is :loose { "has no contact" } else { "is too dry" }
+      trouble = if contacts[stake] is :loose { "passed no current" } else { "is too dry" }
       note = "  omitted: stake {Int(stake) + 1} {trouble}"
     }
     :omitted(omission) => note = "  omitted: {explain(omission)}"
@@ -94,6 +94,10 @@ pub fn watering(contacts: [Contact]) -> Text {
   var lines = ""
   for stake, contact in contacts {
     if advice(contact) is some(words) { lines.add("  stake {stake + 1}: {words}\n") }
+  }
+
+  if contacts.all(contact => contact.needs_water()) {
+    lines.add("With no good stake to test against, some may be better than they look.\n")
   }
 
   if lines.is_empty() { "No stake needs watering.\n" } else { "Water these stakes:\n{lines}" }

@@ -30,7 +30,7 @@ test "each outcome has its row" {
   expect readings(done, 1.0) == """
     Level     A     B     M     N     Time Current Gain Cycles      Ohms     Ohm-m
         1     1     4     2     3  0:01:05  0.2 mA  256      4     15.92     100.0
-        1     1     4     2     3        -  omitted: stake 2 has no contact
+        1     1     4     2     3        -  omitted: stake 2 passed no current
         1     1     4     2     3        -  omitted: stake 3 is too dry
         1     1     4     2     3  0:00:00  omitted: the source couldn't hold its current
         1     1     4     2     3  0:00:00  omitted: the voltage was too high for the meter
@@ -50,4 +50,8 @@ test "every stake that isn't good is listed for watering" {
       stake 4: no contact, so check its clip and push it in too
 
     """
+}
+
+test "a line with no good stake gets a warning" {
+  expect watering([:dry(7600), :loose]).ends_with("some may be better than they look.\n")
 }

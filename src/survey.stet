@@ -24,8 +24,11 @@ pub data Survey {
 
 pub fn Survey.reading_count(self) -> Int { @entries.count(entry => entry.outcome is :reading(_)) }
 
+// Names the worst of the four, since a good stake looks bad too if it has only bad ones to be
+// tested against.
 fn unusable_stake(contacts: [Contact], combination: Combination) -> Stake? {
-  combination.stakes().first_where(stake => contacts[stake].usable_ohms() is none)
+  worst = try combination.stakes().max_by(stake => contacts[stake].rank())
+  if contacts[worst].usable_ohms() is none { worst } else { none }
 }
 
 fn loop_ohms(contacts: [Contact], combination: Combination) -> Int {

@@ -33,16 +33,34 @@ test "every combination is accounted for, whatever the stakes are like" (
   survey = survey_of(field, planned, rest * 1000)
   expect survey.entries.map(entry => entry.combination) == planned
 
+  // If only one stake touches the soil, no circuit closes, so no test can tell which one it is.
+  is_alone = field.contact_ohms.count((_, ohms) => ohms == Soil.loose.ohms) == stakes - 1
+  expect not is_alone or survey.contacts.all(contact => contact == :loose)
+
   for entry in survey.entries {
     bad = entry.combination.stakes()
       .filter(stake => (field.contact_ohms.get(stake) else 0.0) > 50_000.0)
     match entry.outcome {
-      :bad_contact(stake) => expect bad.has(stake) and entry.started is none
+      :bad_contact(stake) => expect (bad.has(stake) or is_alone) and entry.started is none
       :reading(_) => expect bad.is_empty()
       :omitted(_) =>
         expect bad.is_empty() and (is_noisy or rest < 30 or field.contact_ohms.size > 0)
     }
   }
+}
+
+test "an omission isn't blamed on a good stake that has only bad ones beside it" {
+  contact_ohms =
+    Map.of_pairs([(u16(1), Soil.loose.ohms), (u16(2), Soil.loose.ohms), (u16(3), Soil.dust.ohms)])
+  survey = survey_of(Site { stakes: 4, contact_ohms }, plan.combinations(:wenner, 4, 8), 0)
+  expect survey.entries[0].outcome is :bad_contact(1 | 2)
+}
+
+test "one good stake alone passes no current" {
+  contact_ohms = Map.of([u16(1), 2, 3], stake => (stake, Soil.loose.ohms))
+  survey = survey_of(Site { stakes: 4, contact_ohms }, plan.combinations(:wenner, 4, 8), 0)
+  expect survey.contacts.all(contact => contact == :loose)
+  expect survey.entries[0].outcome is :bad_contact(_)
 }
 
 test "the readings match the ground" {
