@@ -89,9 +89,10 @@ current and its relays open:
 The simulator also checks the first three on every command, from records of its own.
 
 Proved of the results:
-- Nothing is planned twice, and each planned combination is in the results exactly once, as a reading
-  or an omission with a reason. Printing them is only tested, and so are the choice of reason and that
-  the plan leaves no position out.
+- The plan has every position of the array that fits on the line, down to the last level, once each and
+  in the table's order. It has nothing else.
+- Each planned combination is in the results exactly once, as a reading or an omission with a reason.
+  Printing them is only tested, and so is the choice of reason.
 - A reading is a value on which three cycles agreed within the tolerance. That those are its latest
   three cycles is only tested.
 - The sum of a cycle's four voltages cancels a natural voltage that's steady or drifts evenly. Pulsing in

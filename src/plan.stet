@@ -35,6 +35,32 @@ fn Array.offsets(self, level: Level) -> Offsets {
   }
 }
 
+// The textbook's definitions, in terms of the gaps between stakes.
+spec fn Array.has_layout(self, combination: Combination) -> Bool {
+  Combination { level, a, b, m, n } = combination
+  match self {
+    :wenner => m == a + level and n == m + level and b == n + level
+    :schlumberger => m == a + level and n == m + 1 and b == n + level
+    :dipole => a == b + 1 and m == a + level and n == m + 1
+  }
+}
+
+// Whether a survey of this line, down to this many levels, has to account for the combination.
+pub spec fn is_wanted(combination: Combination, array: Array, stakes: Int, levels: Int) -> Bool {
+  Combination { level, a, b, m, n } = combination
+  array.has_layout(combination)
+    and level <= levels
+    and a < stakes
+    and b < stakes
+    and m < stakes
+    and n < stakes
+}
+
+// The table's order: level by level, and from left to right.
+pub spec fn comes_before(one: Combination, other: Combination) -> Bool {
+  one.level < other.level or (one.level == other.level and one.leftmost() < other.leftmost())
+}
+
 // Returns every position of the array that fits on the line, level by level and from left to right.
 pub fn combinations(array: Array, stakes: StakeCount, levels: Level) -> List<Combination> {
   claim every planned in result { planned.rightmost() < stakes and planned.level <= levels }
@@ -44,12 +70,31 @@ pub fn combinations(array: Array, stakes: StakeCount, levels: Level) -> List<Com
     every j in 0..i { result[j] != result[i] }
   }
 
+  // No position is left out, and nothing else is planned.
+  claim every combination: Combination {
+    result.count_of(combination)
+      == if is_wanted(combination, array, stakes, levels) { 1 } else { 0 }
+  }
+
+  claim every i in 0..result.size {
+    every j in 0..i { comes_before(result[j], result[i]) }
+  }
+
   var planned = List<Combination>()
   for level in 1..min(levels, stakes) + 1 {
     invariant every earlier in planned { earlier.level < level }
+    invariant every one: Combination {
+      planned.count_of(one) == if is_wanted(one, array, stakes, level - 1) { 1 } else { 0 }
+    }
 
     Offsets { a, b, m, n } = array.offsets(level)
     for left in 0..stakes - max(b, n) {
+      invariant every one: Combination {
+        is_done = one.level < level or one.leftmost() < left
+        planned.count_of(one)
+          == if is_wanted(one, array, stakes, level) and is_done { 1 } else { 0 }
+      }
+
       planned.push(Combination {
         level,
         a: u16(left + a),
