@@ -93,10 +93,11 @@ Proved of the results:
   in the table's order. It has nothing else.
 - Each planned combination is in the results exactly once, as a reading or an omission with a reason.
   Printing them is only tested, and so is the choice of reason.
-- A reading is a value on which three cycles agreed within the tolerance. That those are its latest
-  three cycles is only tested.
-- The sum of a cycle's four voltages cancels a natural voltage that's steady or drifts evenly. Pulsing in
-  that order and converting to ohms are only tested.
+- A reading is the mean of its own last three cycles, which agreed within the tolerance. In each, the
+  pulses were forward, reversed, reversed and forward, at the reading's current and gain, with the
+  current held and the voltage in range. That it stops as soon as three agree is only tested.
+- A cycle's resistance is what Ohm's law makes of the meter's answers. A natural voltage that's steady or
+  drifts evenly adds nothing to it.
 - The chosen order is never forecast to wait longer than the table's order.
 
 Only tested: finding dry stakes, picking current and gain, the readings' accuracy, the ground model

@@ -1,6 +1,8 @@
 // The driver. Only this module gives the instrument commands, and it keeps track of each stake's
 // rest.
-import ./instrument { Counts, Current, Gain, Instrument, Millis, Polarity, SourceOutput }
+import ./instrument {
+  Counts, Current, Gain, Instrument, Millis, Polarity, SourceOutput, full_scale,
+}
 import ./plan { Combination, Stake, StakeCount }
 
 // The current is left on for this long before it's read, so that the ground settles.
@@ -65,6 +67,9 @@ pub fn Rig.connect(self, combination: Combination) -> Millis {
 
 // Reads the connected stakes during one pulse of current.
 pub fn pulse(current: Current, polarity: Polarity, gain: Gain) -> Sample {
+  claim before Instrument.read_source() { has_current_settled() }
+  claim before Instrument.read_voltmeter(_) { has_current_settled() }
+
   Instrument.source_on(current, polarity)
   Instrument.wait_until(Instrument.now() + pulse_millis)
   sample = Sample { source: Instrument.read_source(), counts: Instrument.read_voltmeter(gain) }
@@ -82,6 +87,17 @@ pub fn Rig.disconnect(edit self, combination: Combination) {
 
 pub spec fn is_source_off() -> Bool {
   after Instrument.source_on(_, _) returned _ { Instrument.source_off called }
+}
+
+// The source is still on, and has been for 250 ms.
+spec fn has_current_settled() -> Bool {
+  Instrument.source_on called
+    and after Instrument.source_on(_, _) returned _ {
+      not Instrument.source_off called
+        and any Instrument.now() returned began {
+          any Instrument.wait_until(time) returned _ { time >= began + 250 }
+        }
+    }
 }
 
 pub spec fn are_relays_open() -> Bool {
@@ -115,4 +131,37 @@ pub spec fn Rig.knows_every_rest(self) -> Bool {
       }
     }
   }
+}
+
+// These number the pulses so far from 0, and say what the instrument was asked and answered in
+// each.
+
+pub spec fn pulse_count() -> Int { Instrument.source_on.calls.size }
+
+pub spec fn is_each_pulse_read_once() -> Bool {
+  Instrument.read_source.calls.size == pulse_count()
+    and Instrument.read_voltmeter.calls.size == pulse_count()
+}
+
+pub spec fn counts_in(number: Int) -> Int {
+  Instrument.read_voltmeter.calls.get(number)?.result else 0
+}
+
+pub spec fn microamps_in(number: Int) -> Int {
+  if Instrument.read_source.calls.get(number)?.result is some(output) {
+    Int(output.microamps)
+  } else {
+    0
+  }
+}
+
+// The pulse had these settings, the source held its current to 1%, and the voltage was in range.
+pub spec fn is_sound_pulse(number: Int, current: Current, polarity: Polarity, gain: Gain) -> Bool {
+  Instrument.source_on.calls.get(number) is some(on)
+    and on.args.current == current
+    and on.args.polarity == polarity
+    and Instrument.read_voltmeter.calls.get(number) is some(voltage)
+    and voltage.args.gain == gain
+    and -full_scale < counts_in(number) < full_scale
+    and microamps_in(number) * 100 >= current.microamps * 99
 }
