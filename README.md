@@ -92,7 +92,10 @@ Proved of the results:
 - The plan has every position of the array that fits on the line, down to the last level, once each and
   in the table's order. It has nothing else.
 - Each planned combination is in the results exactly once, as a reading or an omission with a reason.
-  Printing them is only tested, and so is the choice of reason.
+  Printing them is only tested.
+- A combination is left untried exactly when one of its stakes was found loose or too dry, and it names
+  such a stake. Any other has the outcome of its own try, which was made with just its four stakes
+  connected, each to its own bus. Why a try failed is only tested.
 - A reading is the mean of its own last three cycles, which agreed within the tolerance. In each, the
   pulses were forward, reversed, reversed and forward, at the reading's current and gain, with the
   current held and the voltage in range. That it stops as soon as three agree is only tested.

@@ -9,12 +9,16 @@ const neighbors = 8
 pub const max_good_ohms = 5000
 pub const max_usable_ohms = 50_000
 
+pub type GoodOhms = Int where 0 <= it <= max_good_ohms
+pub type DryOhms = Int where max_good_ohms < it <= max_usable_ohms
+pub type TooDryOhms = Int where it > max_usable_ohms
+
 // The ohms include the rest of the test's circuit, so they're a little high.
 pub type Contact =
-  | good(ohms: Int)
-  | dry(ohms: Int)      // It's used, but it limits the current and adds noise.
-  | too_dry(ohms: Int)  // It isn't used.
-  | loose               // No current passed.
+  | good(ohms: GoodOhms)
+  | dry(ohms: DryOhms)         // It's used, but it limits the current and adds noise.
+  | too_dry(ohms: TooDryOhms)  // It isn't used.
+  | loose                      // No current passed.
 
 fn judge(output: SourceOutput) -> Contact {
   if output.microamps == 0 { return :loose }
@@ -31,7 +35,8 @@ fn judge(output: SourceOutput) -> Contact {
 // Returns none for a stake that can't be used.
 pub fn Contact.usable_ohms(self) -> Int? {
   match self {
-    :good(ohms) | :dry(ohms) => ohms
+    :good(ohms) => ohms
+    :dry(ohms) => ohms
     :too_dry(_) | :loose => none
   }
 }
@@ -41,7 +46,9 @@ pub fn Contact.needs_water(self) -> Bool { self is not :good(_) }
 // Puts the better contact first.
 pub fn Contact.rank(self) -> Int {
   match self {
-    :good(ohms) | :dry(ohms) | :too_dry(ohms) => ohms
+    :good(ohms) => ohms
+    :dry(ohms) => ohms
+    :too_dry(ohms) => ohms
     :loose => Int.max_value()
   }
 }

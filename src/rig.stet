@@ -1,7 +1,7 @@
 // The driver. Only this module gives the instrument commands, and it keeps track of each stake's
 // rest.
 import ./instrument {
-  Counts, Current, Gain, Instrument, Millis, Polarity, SourceOutput, full_scale,
+  Bus, Counts, Current, Gain, Instrument, Millis, Polarity, SourceOutput, full_scale,
 }
 import ./plan { Combination, Stake, StakeCount }
 
@@ -108,6 +108,31 @@ pub spec fn is_disconnected(stake: Stake) -> Bool {
   after Instrument.close_relay(_, closed) returned _ {
     closed != stake or Instrument.open_relays called
   }
+}
+
+// The combination's four relays are closed, and no others are.
+pub spec fn is_connected(combination: Combination) -> Bool {
+  is_closed(:a, combination.a)
+    and is_closed(:b, combination.b)
+    and is_closed(:m, combination.m)
+    and is_closed(:n, combination.n)
+    and after Instrument.close_relay(bus, stake) returned _ {
+      stake == stake_on(bus, combination) or Instrument.open_relays called
+    }
+}
+
+spec fn stake_on(bus: Bus, combination: Combination) -> Stake {
+  match bus {
+    :a => combination.a
+    :b => combination.b
+    :m => combination.m
+    :n => combination.n
+  }
+}
+
+spec fn is_closed(bus: Bus, stake: Stake) -> Bool {
+  Instrument.close_relay(bus, stake) called
+    and after Instrument.open_relays() returned _ { Instrument.close_relay(bus, stake) called }
 }
 
 // Each time that the stake was connected to the source, the relays were then opened, and the driver

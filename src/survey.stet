@@ -27,6 +27,12 @@ pub fn Survey.reading_count(self) -> Int { @entries.count(entry => entry.outcome
 // Names the worst of the four, since a good stake looks bad too if it has only bad ones to be
 // tested against.
 fn unusable_stake(contacts: [Contact], combination: Combination) -> Stake? {
+  claim if result is some(stake) {
+    combination.stakes().has(stake) and not is_usable(contacts, stake)
+  } else {
+    are_all_usable(contacts, combination)
+  }
+
   worst = try combination.stakes().max_by(stake => contacts[stake].rank())
   if contacts[worst].usable_ohms() is none { worst } else { none }
 }
@@ -35,6 +41,42 @@ fn loop_ohms(contacts: [Contact], combination: Combination) -> Int {
   [combination.a, combination.b].sum(
     stake => contacts[stake].usable_ohms() else panic("only usable stakes are tried")
   )
+}
+
+// Takes a reading from the combination's stakes, which have to be connected already.
+fn read_connected(combination: Combination, ohms: Int, tolerance: measure.Percent) -> Entry {
+  claim result.combination == combination and result.started is not none
+  claim match result.outcome {
+    :reading(reading) => measure.take_reading returned reading
+    :omitted(reason) => measure.take_reading failed reason
+    :bad_contact(_) => false
+  }
+
+  started = rig.now()
+  outcome = Outcome.reading(measure.take_reading(ohms, tolerance)) catch reason { :omitted(reason) }
+  Entry { combination, started, outcome }
+}
+
+spec fn is_usable(contacts: [Contact], stake: Stake) -> Bool {
+  contacts.get(stake) is some(:good(_) | :dry(_))
+}
+
+spec fn are_all_usable(contacts: [Contact], combination: Combination) -> Bool {
+  every stake in combination.stakes() { is_usable(contacts, stake) }
+}
+
+spec fn is_explained(entry: Entry, contacts: [Contact]) -> Bool {
+  if entry.outcome is :bad_contact(stake) {
+    entry.started is none
+      and entry.combination.stakes().has(stake)
+      and not is_usable(contacts, stake)
+  } else {
+    entry.started is not none and are_all_usable(contacts, entry.combination)
+  }
+}
+
+spec fn was_read(entry: Entry) -> Bool {
+  any read_connected(_, _, _) returned tried { tried == entry }
 }
 
 spec fn times_listed(entries: [Entry], combination: Combination) -> Int {
@@ -68,6 +110,24 @@ pub fn run(
     times_listed(result.entries, combination) == planned.count_of(combination)
   }
 
+  // The table goes level by level, and from left to right.
+  claim every i in 0..result.entries.size {
+    every j in 0..i {
+      not plan.comes_before(result.entries[i].combination, result.entries[j].combination)
+    }
+  }
+
+  // Every reading is held to the tolerance that was asked for.
+  claim before measure.take_reading(_, allowed) { allowed == tolerance }
+
+  // A combination is left untried if and only if one of its stakes can't be used. Any other has the
+  // outcome of its own try.
+  claim every entry in result.entries { is_explained(entry, result.contacts) }
+  claim every entry in result.entries { entry.started is none or was_read(entry) }
+
+  // A try is made with just its own four stakes connected, each to its own bus.
+  claim before read_connected(combination, _, _) { rig.is_connected(combination) }
+
   var driver = Rig(stakes, rest)
   contacts = contact.test_all(edit driver)
 
@@ -76,6 +136,9 @@ pub fn run(
     invariant every any_one: Combination {
       times_listed(entries, any_one) + usable.count_of(any_one) == planned[..at].count_of(any_one)
     }
+
+    invariant every entry in entries { entry.started is none and is_explained(entry, contacts) }
+    invariant every one in usable { are_all_usable(contacts, one) }
 
     if unusable_stake(contacts, combination) is some(stake) {
       entries.push(Entry { combination, started: none, outcome: :bad_contact(stake) })
@@ -93,6 +156,7 @@ pub fn run(
 
   order = schedule.arrange(usable, forecast)
 
+  prove every one in order { are_all_usable(contacts, one) }
   var waited = 0
   for at, combination in order {
     invariant driver.knows_every_rest() and rig.is_source_off() and rig.are_relays_open()
@@ -100,16 +164,12 @@ pub fn run(
       times_listed(entries, any_one) + order[at..].count_of(any_one) == planned.count_of(any_one)
     }
 
-    waited += driver.connect(combination)
-    started = rig.now()
-    outcome = Outcome.reading(
-      measure.take_reading(loop_ohms(contacts, combination), tolerance)
-    ) catch reason {
-      :omitted(reason)
-    }
+    invariant every entry in entries { is_explained(entry, contacts) }
+    invariant every entry in entries { entry.started is none or was_read(entry) }
 
+    waited += driver.connect(combination)
+    entries.push(read_connected(combination, loop_ohms(contacts, combination), tolerance))
     driver.disconnect(combination)
-    entries.push(Entry { combination, started, outcome })
   }
 
   entries.sort_by(entry => (entry.combination.level, entry.combination.leftmost()))
