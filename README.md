@@ -101,7 +101,8 @@ Proved of the results:
   current held and the voltage in range. That it stops as soon as three agree is only tested.
 - A cycle's resistance is what Ohm's law makes of the meter's answers. A natural voltage that's steady or
   drifts evenly adds nothing to it.
-- The chosen order is never forecast to wait longer than the table's order.
+- The chosen order is never forecast to wait longer than the table's order. The waiting that's given for
+  the table's order is the forecast for just that order. That forecasts come true is only tested.
 
 Only tested: finding dry stakes, picking current and gain, the readings' accuracy, the ground model
 (against published depths and closed formulas), site files and the picture. So is how good the order

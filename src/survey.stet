@@ -45,6 +45,7 @@ fn loop_ohms(contacts: [Contact], combination: Combination) -> Int {
 
 // Takes a reading from the combination's stakes, which have to be connected already.
 fn read_connected(combination: Combination, ohms: Int, tolerance: measure.Percent) -> Entry {
+  claim Instrument.close_relay never called and Instrument.open_relays never called
   claim result.combination == combination and result.started is not none
   claim match result.outcome {
     :reading(reading) => measure.take_reading returned reading
@@ -128,6 +129,14 @@ pub fn run(
   // A try is made with just its own four stakes connected, each to its own bus.
   claim before read_connected(combination, _, _) { rig.is_connected(combination) }
 
+  // The waiting to compare with is forecast for the combinations that are tried, in the plan's
+  // order.
+  claim any schedule.Timeline.waiting(start, tried) returned waiting {
+    waiting == result.unordered_waiting
+      and tried == planned.filter(combination => are_all_usable(result.contacts, combination))
+      and start.rest == rest
+  }
+
   var driver = Rig(stakes, rest)
   contacts = contact.test_all(edit driver)
 
@@ -138,7 +147,7 @@ pub fn run(
     }
 
     invariant every entry in entries { entry.started is none and is_explained(entry, contacts) }
-    invariant every one in usable { are_all_usable(contacts, one) }
+    invariant usable == planned[..at].filter(one => are_all_usable(contacts, one))
 
     if unusable_stake(contacts, combination) is some(stake) {
       entries.push(Entry { combination, started: none, outcome: :bad_contact(stake) })

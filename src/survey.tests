@@ -77,3 +77,44 @@ test "an ordinary survey only waits once, after its contact tests" {
   survey = survey_of(Site { stakes: 32 }, plan.combinations(each(plan.Array.all), 32, 8), 30_000)
   expect survey.reading_count() == survey.entries.size and survey.waited < 30_000
 }
+
+// Stakes 3 and 9 can't be used, so some combinations aren't tried.
+const patchy = Site {
+  stakes: 12,
+  contact_ohms: Map.of_pairs([
+    (u16(2), Soil.dust.ohms),
+    (u16(5), Soil.dry.ohms),
+    (u16(8), Soil.loose.ohms),
+  ]),
+}
+
+test "the waiting is all the time that no relay or pulse took"
+    with Instrument = Simulator(patchy, 45_000) {
+  survey = run(12, plan.combinations(each(plan.Array.all), 12, 8), 45_000, 2)
+  relay_moves = Instrument.close_relay.calls.size + Instrument.open_relays.calls.size
+  expect survey.finished == Instrument.now()
+  expect survey.waited == survey.finished - 10 * relay_moves - 250 * Instrument.source_on.calls.size
+}
+
+// Really takes the readings in the table's order, and returns how long that waits.
+fn waiting_in_table_order(done: Survey, field: Site, rest: Millis) -> Millis {
+  with Instrument = Simulator(field, rest) {
+    var driver = Rig(field.stakes, rest), waited = 0
+    contacts = contact.test_all(edit driver)
+    for entry in done.entries {
+      if entry.started is none { continue }
+      waited += driver.connect(entry.combination)
+      _ = measure.take_reading(loop_ohms(contacts, entry.combination), 2)
+      driver.disconnect(entry.combination)
+    }
+
+    waited
+  }
+}
+
+test "the forecast for the table's order is what that order really waits" {
+  (field, rest) = (each(Site { stakes: 12 }, patchy), each(30_000, 120_000))
+  survey = survey_of(field, plan.combinations(each(plan.Array.all), 12, 8), rest)
+  expect survey.unordered_waiting == waiting_in_table_order(survey, field, rest)
+  expect survey.waited <= survey.unordered_waiting
+}
