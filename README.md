@@ -92,7 +92,8 @@ Proved of the results:
 - The plan has every position of the array that fits on the line, down to the last level, once each and
   in the table's order. It has nothing else.
 - Each planned combination is in the results exactly once, as a reading or an omission with a reason.
-  Printing them is only tested.
+- The table has one row for each result, in order, and no others. A row begins with its level and its
+  stakes, and an omission's ends with its reason. The other columns are only tested.
 - A combination is left untried exactly when one of its stakes was found loose or too dry, and it names
   such a stake. Any other has the outcome of its own try, which was made with just its four stakes
   connected, each to its own bus. Why a try failed is only tested.

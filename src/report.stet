@@ -2,6 +2,7 @@
 import ./contact { Contact }
 import ./instrument { Current, Millis }
 import ./measure { Omission }
+import ./plan { Combination }
 import ./survey { Entry, Survey }
 
 // Shows four digits, or more for a whole number that needs them.
@@ -26,6 +27,8 @@ fn current_text(current: Current) -> Text {
 }
 
 fn explain(omission: Omission) -> Text {
+  claim not result.is_empty()
+
   match omission {
     :no_current => "the source couldn't hold its current"
     :overload => "the voltage was too high for the meter"
@@ -35,49 +38,72 @@ fn explain(omission: Omission) -> Text {
   }
 }
 
-const column_widths = [5, 5, 5, 5, 5, 8, 7, 4, 6, 9, 9]
+const heading: Str =
+  "Level     A     B     M     N     Time Current Gain Cycles      Ohms     Ohm-m\n"
 
-fn add_cells(edit text: Text, cells: [Text]) {
-  for column, cell in cells {
-    if column > 0 { text.push(' ') }
-    text.add(cell.pad_start(column_widths[column]))
-  }
+fn add_cell(edit text: Text, cell: Str, width: Int) {
+  text.push(' ')
+  text.add(cell.pad_start(width))
 }
 
-fn add_row(edit text: Text, entry: Entry, contacts: [Contact], spacing: F64) {
-  var cells: List<Text> = ["{entry.combination.level}"]
-  for stake in entry.combination.stakes() { cells.push("{Int(stake) + 1}") }
-  cells.push(if entry.started is some(time) { clock_time(time) } else { "-" })
+spec fn number_cell(number: Int) -> [u8] { signed_decimal(number).pad_start(5, ' ') }
 
-  var note = ""
+// The first five columns, which say which combination a row is about.
+fn label(combination: Combination) -> Text {
+  claim result
+    == number_cell(combination.level)
+      + " "
+      + number_cell(combination.a + 1)
+      + " "
+      + number_cell(combination.b + 1)
+      + " "
+      + number_cell(combination.m + 1)
+      + " "
+      + number_cell(combination.n + 1)
+
+  var text = "{combination.level}".pad_start(5)
+  for stake in combination.stakes() { add_cell(edit text, "{Int(stake) + 1}", 5) }
+  text
+}
+
+fn row(entry: Entry, contacts: [Contact], spacing: F64) -> Text {
+  claim result.starts_with(label(entry.combination)) and result.ends_with("\n")
+  claim if entry.outcome is :omitted(omission) {
+    result.ends_with("  omitted: " + explain(omission) + "\n")
+  }
+
+  claim if entry.outcome is :bad_contact(stake) {
+    result.ends_with("  omitted: stake {Int(stake) + 1} passed no current\n")
+      or result.ends_with("  omitted: stake {Int(stake) + 1} is too dry\n")
+  }
+
+  var text = label(entry.combination)
+  add_cell(edit text, if entry.started is some(time) { clock_time(time) } else { "-" }, 8)
   match entry.outcome {
     :reading(reading) => {
-      cells.push(current_text(reading.current))
-      cells.push("{reading.gain.factor}")
-      cells.push("{reading.cycles}")
-      cells.push(figure(reading.ohms()))
-      cells.push(figure(reading.ohms() * entry.combination.geometric_factor(spacing)))
+      add_cell(edit text, current_text(reading.current), 7)
+      add_cell(edit text, "{reading.gain.factor}", 4)
+      add_cell(edit text, "{reading.cycles}", 6)
+      add_cell(edit text, figure(reading.ohms()), 9)
+      add_cell(edit text, figure(reading.ohms() * entry.combination.geometric_factor(spacing)), 9)
     }
     :bad_contact(stake) => {
       trouble = if contacts[stake] is :loose { "passed no current" } else { "is too dry" }
-      note = "  omitted: stake {Int(stake) + 1} {trouble}"
+      text.add("  omitted: stake {Int(stake) + 1} {trouble}")
     }
-    :omitted(omission) => note = "  omitted: {explain(omission)}"
+    :omitted(omission) => text.add("  omitted: {explain(omission)}")
   }
 
-  add_cells(edit text, cells)
-  text.add(note)
-  text.push('\n')
+  text + "\n"
 }
 
-// Has one row for each combination.
 pub fn readings(done: Survey, spacing: F64) -> Text {
-  var text = ""
-  add_cells(edit text, [
-    "Level", "A", "B", "M", "N", "Time", "Current", "Gain", "Cycles", "Ohms", "Ohm-m",
-  ])
-  text.push('\n')
-  for entry in done.entries { add_row(edit text, entry, done.contacts, spacing) }
+  // Each result has one row, in order, and there are no other rows.
+  claim result
+    == heading.bytes + done.entries.flat_map(entry => row(entry, done.contacts, spacing).bytes)
+
+  var text = copy heading
+  for entry in done.entries { text.add(row(entry, done.contacts, spacing)) }
   text
 }
 

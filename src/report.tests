@@ -1,5 +1,3 @@
-import ./plan { Combination }
-
 test "figures have four digits" {
   expect [0.000123, 0.5, 9.9996, 31.831, 999.4, 999.6, 123456.7].map(value => figure(value))
     == ["0.000123", "0.5000", "10.00", "31.83", "999.4", "1000", "123457"]
