@@ -88,6 +88,13 @@ current and its relays open:
 
 The simulator also checks the first three on every command, from records of its own.
 
+Proved of the command line:
+- There's one survey, with the array, levels, rest and tolerance in the options, on the site's stakes. The
+  simulator gets that site and that rest.
+- Unless the options or the site are refused, or the output fails, it prints that survey's report at the
+  site's spacing, and nothing else. It then exits with 0 exactly when there's a reading.
+- These start from the options and the site as they were read. Reading them is only tested.
+
 Proved of the results:
 - The plan has every position of the array that fits on the line, down to the last level, once each and
   in the table's order. It has nothing else.

@@ -44,7 +44,58 @@ fn read_site(file: cli.FileOrDash) -> site.Site {
   }
 }
 
+fn section_title(array: plan.Array, spacing: F64) -> Text {
+  "{array.title} section, with stakes {spacing} m apart. W marks one to water.\n"
+}
+
 fn main() -> u8 {
+  // There's one survey, with the rest and the tolerance that the user asked for.
+  claim survey.run.calls.size <= 1
+  claim before survey.run(_, _, rest, tolerance) {
+    any cli.read<Options> returned asked {
+      rest == asked.rest * 1000 and tolerance == asked.tolerance
+    }
+  }
+
+  // Its plan is every position of the user's array on the user's line, down to the user's level.
+  claim before survey.run(stakes, planned, _, _) {
+    any cli.read<Options> returned asked {
+      any read_site returned given {
+        stakes == given.stakes
+          and planned == plan.combinations(asked.array, given.stakes, asked.levels)
+      }
+    }
+  }
+
+  // The simulator has the user's site, and checks the user's rest.
+  claim before Simulator.new(simulated, rest) {
+    any cli.read<Options> returned asked { rest == asked.rest * 1000 }
+      and any read_site returned given { identical(simulated, given) }
+  }
+
+  // Unless it exits with 2 or 3, it has printed that survey's report, at the site's spacing.
+  claim if result != 2 and result != 3 {
+    any read_site returned given {
+      any survey.run returned surveyed {
+        any cli.read<Options> returned asked {
+          io.printed()
+              == [
+                report.readings(surveyed, given.spacing),
+                section_title(asked.array, given.spacing),
+                section.draw(surveyed, given.spacing),
+                report.watering(surveyed.contacts),
+                report.summary(surveyed),
+              ].join("\n")
+            and result == if surveyed.reading_count() > 0 { 0 } else { 1 }
+        }
+      }
+    }
+  }
+
+  // Nothing else stops it.
+  claim if result == 2 { cli.read<Options> failed _ or read_site failed _ }
+  claim if result == 3 { io.with_stdout failed _ }
+
   options = cli.read<Options>("wallsurvey") catch e { return cli.report(e) }
   field = read_site(options.site) catch e {
     return io.report(2, "wallsurvey: {system.unquoted_line(e.message)}")
@@ -58,7 +109,7 @@ fn main() -> u8 {
 
   parts = [
     report.readings(done, field.spacing),
-    "{options.array.title} section, with stakes {field.spacing} m apart. W marks one to water.\n",
+    section_title(options.array, field.spacing),
     section.draw(done, field.spacing),
     report.watering(done.contacts),
     report.summary(done),
