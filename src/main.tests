@@ -85,3 +85,119 @@ test "the sample site's strongest readings are over its two walls" with scenario
     expect first > 0 and second > 0 and first + second == meters.size
   })
 }
+
+// The tests below know only the command line and what was printed.
+
+// `seconds` is none for a combination that wasn't tried, and `ohm_meters` for any omission.
+data PrintedRow { level: Int, stakes: List<Int>, seconds: Int?, ohm_meters: F64? }
+
+fn whole(word: Str) -> Int { word.to_int() else panic("{word} isn't a whole number") }
+
+fn seconds_in(clock_time: Str) -> Int? {
+  [hours, minutes, seconds] = clock_time.split(':').list() else return none
+  whole(hours) * 3600 + whole(minutes) * 60 + whole(seconds)
+}
+
+fn printed_rows(stdout: Str) -> List<PrintedRow> {
+  stdout.cut_text("\n\n").0.lines()[1..].map(line => {
+    words = line.words().list()
+    is_omitted = words[6] == "omitted:"
+    expect if is_omitted { words.size > 7 } else { words.size == 12 }
+    PrintedRow {
+      level: whole(words[0]),
+      stakes: words[1..5].map(word => whole(word)),
+      seconds: seconds_in(words[5]),
+      ohm_meters: if is_omitted { none } else { words[11].to_float() },
+    }
+  })
+}
+
+// Slides the array along the line at each level, and gives each position's level and its A, B, M
+// and N.
+fn positions(array: plan.Array, stakes: Int, levels: Int) -> List<(Int, List<Int>)> {
+  var found = List<(Int, List<Int>)>()
+  for level in 1..=levels {
+    for left in 1..=stakes {
+      four: List<Int> = match array {
+        :wenner => [left, left + 3 * level, left + level, left + 2 * level]
+        :schlumberger => [left, left + 2 * level + 1, left + level, left + level + 1]
+        :dipole => [left + 1, left, left + level + 1, left + level + 2]
+      }
+
+      if four.all(stake => stake <= stakes) { found.push((level, four)) }
+    }
+  }
+
+  found
+}
+
+test "every position is printed once, and counted, down to the level that was asked for"
+    with scenarios {
+  (array, stakes, option, levels) = each(
+    (plan.Array.wenner, 40, "--levels 12", 12),
+    (plan.Array.schlumberger, 24, "--levels 30", 30),
+    (plan.Array.dipole, 14, "--levels 1", 1),
+    (plan.Array.dipole, 14, "", 8),
+  )
+  with_tool(() => {
+    field = "stakes {stakes}\nstake 5 loose\nstake 9 30000"
+    stdout = run_command("- --array {array.name} --rest 5 {option}", input: field).stdout
+    rows = printed_rows(stdout)
+    expect rows.map(row => (row.level, row.stakes)) == positions(array, stakes, levels)
+    expect rows.all(row => (row.seconds is none) == row.stakes.has(5))
+
+    taken = rows.count(row => row.ohm_meters is not none)
+    expect stdout.contains("\n{rows.size} planned, {taken} read, {rows.size - taken} omitted.\n")
+  })
+}
+
+test "the printed times show the whole rest that was asked for" with scenarios {
+  (option, rest) = each(("", 30), ("--rest 7", 7), ("--rest 120", 120), ("--rest 86400", 86_400))
+  with_tool(() => {
+    rows = printed_rows(run_command("- {option}", input: "stakes 9").stdout)
+    times = rows.map(row => row.seconds else panic("every stake is good"))
+
+    // The contact tests take 3 seconds, and a reading takes 3.5. Times are rounded.
+    expect times.min() == rest + 3
+    for earlier, source in rows {
+      for later, probe in rows {
+        is_shared = probe.stakes[2..].any(stake => source.stakes[..2].has(stake))
+        if is_shared and times[later] > times[earlier] {
+          expect times[later] - times[earlier] >= rest + 3
+        }
+      }
+    }
+  })
+}
+
+test "a tighter tolerance omits more of a noisy site, and 2% is the usual one" with scenarios {
+  with_tool(() => {
+    field = "stakes 10\nsoil 5\nnoise 3000"
+    printed =
+      [1, 2, 3, 100].map(percent => run_command("- --tolerance {percent}", input: field).stdout)
+    omitted = printed.map(stdout => stdout.count("omitted: no agreement"))
+    expect omitted[0] > omitted[1] > omitted[2] > omitted[3] and omitted[3] == 0
+    expect run_command("-", input: field).stdout == printed[1]
+  })
+}
+
+test "resistivities and depths follow the site's spacing" with scenarios {
+  (spacing, depth) = each(("0.1", "0.05"), ("2", "1.04"), ("25", "12.98"))
+  with_tool(() => {
+    stdout = run_command("-", input: "stakes 7\nspacing {spacing}\nsoil 250\nnoise 0").stdout
+    expect printed_rows(stdout).all(row => row.ohm_meters is some(value) and 249.5 < value < 250.5)
+    expect stdout.contains("\nWenner section, with stakes {spacing} m apart.")
+    expect stdout.contains(" {depth} m    ········\n")
+    expect stdout.contains("\nOhm-m:  ·· 275.0 ░░ ")
+  })
+}
+
+test "one reading is enough for exit code 0, and an empty site is refused" with scenarios {
+  with_tool(() => {
+    expect run_command("-", input: "stakes 4").exit_code == 0
+    expect run_command("-") == CommandResult {
+      exit_code: 2,
+      stderr: "wallsurvey: a site begins with its number of stakes, as in: stakes 32\n",
+    }
+  })
+}

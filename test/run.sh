@@ -27,3 +27,7 @@ expect_text err 'no such file or folder'
 
 expect_exit 0 "$PROGRAM" --help
 expect_text out usage
+
+# Output that can't be written mustn't pass for a finished survey.
+expect_exit 3 sh -c '"$PROGRAM" site >&-'
+expect_text err 'the output is incomplete'
