@@ -115,3 +115,111 @@ test "a stake that comes loose during a reading spoils it" with Instrument = Sim
 
   expect take_reading(2000, 2) fails Omission.no_current
 }
+
+type Signal = level | just_above | far_above | zero | negative | out_of_range
+type Signals = List<Signal> where it.size <= 12
+
+// The rules in NOTES.md, in counts, for cycles at 50 mA that begin with a gain of 4.
+fn plain_reading(signals: [Counts], tolerance: Int) -> Reading {
+  var gain = Gain.x4, kept = List<Int>()
+  for index, counts in signals {
+    if counts.abs() == full_scale {
+      if gain == :x1 { fail Omission.overload }
+      (gain, kept) = (:x1, [])
+      continue
+    }
+
+    kept.push(counts)
+    latest = kept.last_items(3)
+    if latest.size == 3
+        and latest.all(one => latest.all(other => (one - other + 1) * 100 <= tolerance * other)) {
+      micro_ohms = latest.sum() * (if gain == :x1 { 5120 } else { 1280 }) / 3
+      return Reading { micro_ohms, current: :ma50, gain, cycles: index + 1 }
+    }
+  }
+
+  if kept.size < 3 { fail Omission.unsteady }
+  if kept.all(counts => counts.abs() * tolerance < 200) { fail Omission.weak }
+  fail if kept.all(counts => counts < 0) { Omission.backwards } else { Omission.unsteady }
+}
+
+type Answer = given(Reading) | omitted(Omission)
+
+test "any run of cycles gives what a plain version does" (signals: Signals, tolerance: Percent)
+    with Instrument = Simulator(quiet, 0) {
+  // The signals repeat until there are twelve. `just_above` is the most that agrees with `level`.
+  counts: List<Counts> = List.filled_by(
+    12,
+    cycle => match signals.get(cycle % max(signals.size, 1)) else Signal.level {
+      :level => 10_000
+      :just_above => 10_000 + 100 * tolerance - 1
+      :far_above => 10_000 + 100 * tolerance
+      :zero => 0
+      :negative => -10_000
+      :out_of_range => if cycle % 2 == 0 { full_scale } else { -full_scale }
+    },
+  )
+
+  connect(wenner)
+  script(5000, counts)
+  expected = Answer.given(plain_reading(counts, tolerance)) catch reason { :omitted(reason) }
+  expect (Answer.given(take_reading(2000, tolerance)) catch reason { :omitted(reason) }) == expected
+}
+
+test "the last of twelve cycles can still agree" with Instrument = Simulator(quiet, 0) {
+  connect(wenner)
+  script(10_000, List.filled_by(12, cycle => if cycle < 9 { 1000 * (cycle + 1) } else { 10_000 }))
+  expect take_reading(2000, 2).cycles == 12
+}
+
+test "a signal is weak when one count is over half of its tolerance" {
+  expect why_no_agreement([99, -99, 0], 1, 2) == :weak
+  expect why_no_agreement([100, 99, 0], 1, 2) == :unsteady
+  expect why_no_agreement([-100, -99, -1], 1, 2) == :backwards
+  expect why_no_agreement([-100, -99, 0], 1, 2) == :unsteady
+}
+
+test largest_current {
+  1800      => :ma100
+  1801      => :ma50
+  1_800_000 => :ua100
+  1_800_010 => none
+}
+
+// Three quarters of the range is 24,575 counts, and the trial may have been rounded down by one.
+test highest_gain {
+  94     => :x256
+  95     => :x64
+  6142   => :x4
+  6143   => :x1
+  24_574 => :x1
+  24_575 => none
+}
+
+test "the gain allows for the larger polarity, which the natural voltage adds to"
+    with Instrument = Simulator(quiet, 0) {
+  connect(wenner)
+  for counts in each([6143, -10], [10, -6143], [-6143, -10]) {
+    Instrument.read_voltmeter.answer_next(counts)
+  }
+
+  expect find_range(2000) == (:ma50, :x1)
+}
+
+test "the current steps down if either polarity falls short by over 1%"
+    with Instrument = Simulator(quiet, 0) {
+  connect(wenner)
+  (forward, reversed, expected) = each(
+    (49_500, 49_500, Current.ma50),
+    (49_499, 50_000, Current.ma20),
+    (50_000, 49_499, Current.ma20),
+  )
+  for microamps in [forward, reversed] {
+    Instrument.read_source.answer_next(instrument.SourceOutput {
+      microamps: u32(microamps),
+      millivolts: 0,
+    })
+  }
+
+  expect find_range(2000).0 == expected
+}
