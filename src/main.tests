@@ -62,8 +62,14 @@ test "a wrong site or option is refused" with scenarios {
     expect run_command("five --rest -1").exit_code == 2
     expect run_command("five --rest 86401").exit_code == 2
     expect run_command("five --tolerance 0").exit_code == 2
+    expect run_command("five --tolerance 101").exit_code == 2
     expect run_command("five --array pole").exit_code == 2
   })
+}
+
+test "the ends of each option's range are accepted" with scenarios {
+  option = each("--levels 1", "--rest 0", "--rest 86400", "--tolerance 1", "--tolerance 100")
+  with_tool(() => { expect run_command("five {option}").exit_code == 0 })
 }
 
 const courtyard: [u8] = embed "../sites/courtyard.site"

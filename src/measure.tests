@@ -223,3 +223,22 @@ test "the current steps down if either polarity falls short by over 1%"
 
   expect find_range(2000).0 == expected
 }
+
+test "one pulse that's out of range spoils its cycle" with Instrument = Simulator(quiet, 0) {
+  connect(wenner)
+  spoiled = each(0..4)
+  for number in 0..4 {
+    Instrument.read_voltmeter.answer_next(
+      if number == spoiled { each(full_scale, -full_scale) } else { 100 }
+    )
+  }
+
+  expect run_cycle(:ma50, :x4) is none
+}
+
+test "three cycles after a late drop in gain are enough to give a reason"
+    with Instrument = Simulator(quiet, 0) {
+  connect(wenner)
+  script(5000, List.filled_by(12, cycle => if cycle == 8 { full_scale } else { -10_000 }))
+  expect take_reading(2000, 2) fails Omission.backwards
+}

@@ -79,3 +79,19 @@ test "a line that's too long to anneal whole keeps every reading" {
 }
 
 expect arrange([], fresh(4, 30)).is_empty()
+
+test "a trial order leaves no trace, even if each stake began with a rest of its own" {
+  start = Timeline { ..fresh(12, 30), rested_at: List.filled_by(12, stake => 1000 * stake) }
+  order = plan.combinations(each(plan.Array.all), 12, 8)
+  var scratch = copy start
+  expect finish_time(order, start, edit scratch, Int.max_value()) == start.after(order).now
+  expect scratch == start
+}
+
+test "two readings change places if that saves a rest" {
+  (first, second) = (
+    Combination { level: 1, a: 0, m: 1, n: 2, b: 3 },
+    Combination { level: 1, a: 4, m: 3, n: 5, b: 6 },
+  )
+  expect anneal([first, second], fresh(7, 30)) == [second, first]
+}

@@ -64,6 +64,7 @@ test "a wrong line is refused by its number" {
     "stake 3 dry",
     "wall 5 6 0 1",
     "wall 6 5 0 1 9",
+    "wall 5 5 0 1 9",
     "wall 5 6 1 1 9",
     "wall 5 6 -1 1 9",
     "wall 5 6 0 1 0",
@@ -83,4 +84,11 @@ test "a damaged file is read or refused" (position: u8, byte: u8?) {
     expect not e.message.is_empty()
     return
   }
+}
+
+test "walls may touch on any side, and a number may be at either end of its range" {
+  beside = each("0 1 1 2", "2 3 1 2", "1 2 0 1", "1 2 2 3")
+  expect parse("stakes 8\nwall 1 2 1 2 9\nwall {beside} 9").walls.size == 2
+  expect parse("stakes 8\nspacing 0.01\nsoil 1000000000")
+    == Site { stakes: 8, spacing: 0.01, soil_resistivity: 1.0e9 }
 }
