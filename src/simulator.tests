@@ -95,3 +95,40 @@ test "a stake can't measure until its rest is over" {
     == "a stake was connected to the voltmeter before it had rested"
   expect refusal([:energize, :wait(5000 - relay_millis), measure]) is none
 }
+
+// The survey's tests of canceling only mean something if there's a voltage to cancel.
+test "natural voltages are about the site's size, and drift" {
+  var largest = 0, largest_drift = 0
+  for seed in 0..40 {
+    with Instrument = Simulator(Site { ..quiet, natural_millivolts: 100.0, seed }, 0) {
+      connect_wenner()
+      first = Instrument.read_voltmeter(:x16)
+      Instrument.wait_until(300_000)
+      largest = max(largest, first.abs())
+      largest_drift = max(largest_drift, (Instrument.read_voltmeter(:x16) - first).abs())
+    }
+  }
+
+  // Two stakes can differ by twice the site's voltage, and each drifts by a tenth of it either way.
+  expect 100_000 < largest * 16 <= 220_000
+  expect 20_000 < largest_drift * 16 <= 40_016
+}
+
+test "the voltmeter sees the difference between two stakes' leftover voltages"
+    with Instrument = Simulator(quiet, 0) {
+  Instrument.wait_until(100_000)
+  _ = energize()
+  for (bus, stake) in [(Bus.a, u16(0)), (Bus.m, u16(1)), (Bus.n, u16(4)), (Bus.b, u16(5))] {
+    Instrument.close_relay(bus, stake)
+  }
+
+  // They were left at 0.3 V and -0.3 V, 50 ms ago.
+  expect Instrument.read_voltmeter(:x1) == 2315
+}
+
+test "a loose voltage stake is out of range"
+    with Instrument =
+      Simulator(Site { ..quiet, contact_ohms: Map.of_pairs([(u16(2), F64.infinity())]) }, 0) {
+  connect_wenner()
+  expect Instrument.read_voltmeter(:x1) == full_scale
+}
