@@ -31,6 +31,6 @@
 - The table is listed by level and position. Its Time column shows the order that was used.
 - The section's five shades go in equal ratios from the lowest reading to the highest, but each covers
   at least 10%, so that noise doesn't look like a wall. A row's depth is its median depth of
-  investigation. A line of over 35 stakes is drawn in panels.
+  investigation, in kilometers from 10 km on. A line of over 35 stakes is drawn in panels.
 - In a site file, a setting or a stake that's given twice is refused. So is a number outside a generous
   physical range, which the message gives.

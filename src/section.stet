@@ -68,6 +68,12 @@ fn stake_row(contacts: [Contact]) -> List<Char> {
   contacts.flat_map(contact => [' ', if contact.needs_water() { 'W' } else { '|' }])
 }
 
+// A label that's too wide would push its row out from under the stakes.
+fn depth_label(meters: F64) -> Text {
+  label = "{meters.to_fixed(2)} m"
+  if label.size <= label_width { label } else { "{(meters / 1000.0).to_fixed(1)} km" }
+}
+
 pub fn draw(done: Survey, spacing: F64) -> Text {
   stakes = done.contacts.size
   scale = Scale.covering(done.entries.filter_map(entry => resistivity(entry, spacing)))
@@ -86,7 +92,7 @@ pub fn draw(done: Survey, spacing: F64) -> Text {
       )
     }
 
-    rows.push(("{level[0].combination.median_depth(spacing).to_fixed(2)} m", row))
+    rows.push((depth_label(level[0].combination.median_depth(spacing)), row))
   }
 
   var text = ""

@@ -55,4 +55,13 @@ test "every combination has one cell, and every line fits 80 columns" (
   expect draw(done, 1.0).lines().all(line => line.char_count() <= 80)
 }
 
+// A depth of 10,000 m once pushed its row a column to the right of its stakes.
+test "the deepest rows stay under their stakes, however far apart those are" {
+  done = survey_with(:wenner, 70, 22, _ => 50.0)
+  (near, far) = (draw(done, 1.0), draw(done, 1000.0))
+  expect far.lines().map(line => line.find_bytes("·"))
+    == near.lines().map(line => line.find_bytes("·"))
+  expect far.contains("\n9861.44 m ") and far.contains("\n  10.4 km ")
+}
+
 expect draw(survey_with(:dipole, 6, 8, _ => none), 1.0) == "There are no readings to draw.\n"
