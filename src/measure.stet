@@ -41,8 +41,6 @@ fn is_held(sample: rig.Sample, current: Current) -> Bool {
 
 // Steps the current down until the source can hold it and the voltmeter has room for it.
 fn find_range(loop_ohms: Int) -> (Current, Gain) {
-  claim rig.is_each_pulse_read_once()
-
   var current = largest_current(loop_ohms) else fail Omission.no_current
   loop {
     // The natural voltage adds to the signal in one of the two polarities.
@@ -73,38 +71,24 @@ fn driven_counts(counts: [Counts; 4]) -> Int {
   counts[0] - counts[1] - counts[2] + counts[3]
 }
 
-// The four pulses from `first` on were forward, reversed, reversed and forward, and all were sound.
-spec fn is_cycle(first: Int, current: Current, gain: Gain) -> Bool {
-  is_sound_pulse(first, current, :forward, gain)
-    and is_sound_pulse(first + 1, current, :reversed, gain)
-    and is_sound_pulse(first + 2, current, :reversed, gain)
-    and is_sound_pulse(first + 3, current, :forward, gain)
-}
-
-// Gives micro-ohms.
-spec fn ohms_law(counts: Int, gain: Gain, microamps: Int) -> Int {
-  opaque
-  counts * gain.microvolts_per_count * 1_000_000 / max(microamps, 1)
-}
-
-// The resistance that the four pulses from `first` on show.
-spec fn cycle_micro_ohms(first: Int, gain: Gain) -> Int {
-  counts = counts_in(first) - counts_in(first + 1) - counts_in(first + 2) + counts_in(first + 3)
-  microamps = microamps_in(first)
-    + microamps_in(first + 1)
-    + microamps_in(first + 2)
-    + microamps_in(first + 3)
-  ohms_law(counts, gain, microamps)
-}
-
 // Returns the resistance in micro-ohms, or none if the voltmeter went out of range.
 fn run_cycle(current: Current, gain: Gain) -> Int? {
-  claim rig.is_each_pulse_read_once()
-  claim if succeeds { pulse_count() == 4 }
-  claim if succeeds {
-    if result is some(micro_ohms) {
-      is_cycle(0, current, gain) and micro_ohms == cycle_micro_ohms(0, gain)
-    }
+  claim if succeeds { pulse_count() == 4 and rig.is_each_pulse_read_once() }
+
+  // A cycle only counts if it was forward, reversed, reversed and forward, and every pulse was
+  // sound.
+  claim if succeeds and result is not none {
+    is_sound_pulse(0, current, :forward, gain)
+      and is_sound_pulse(1, current, :reversed, gain)
+      and is_sound_pulse(2, current, :reversed, gain)
+      and is_sound_pulse(3, current, :forward, gain)
+  }
+
+  // This is Ohm's law.
+  claim if succeeds and result is some(micro_ohms) {
+    counts = counts_in(0) - counts_in(1) - counts_in(2) + counts_in(3)
+    microamps = microamps_in(0) + microamps_in(1) + microamps_in(2) + microamps_in(3)
+    micro_ohms == counts * gain.microvolts_per_count * 1_000_000 / microamps
   }
 
   // A natural voltage that's steady or drifts evenly adds nothing to the resistance.
@@ -178,6 +162,21 @@ spec fn one_count(current: Current, gain: Gain) -> Int {
   (gain.microvolts_per_count * 1_000_000).ceil_div(current.microamps)
 }
 
+// What the latest cycle gave if `back` is 1, the one before it if that's 2, and so on.
+spec fn recent_cycle(back: Int) -> Int? {
+  if run_cycle.calls.get(run_cycle.calls.size - back) is some(call) and call.result is some(cycle) {
+    cycle
+  } else {
+    none
+  }
+}
+
+spec fn have_cycles_used(current: Current, gain: Gain) -> Bool {
+  after run_cycle(its_current, its_gain) returned some(_) {
+    (its_current == current and its_gain == gain) or run_cycle returned none
+  }
+}
+
 // `loop_ohms` is what the contact tests found for the two current stakes together.
 pub fn take_reading(loop_ohms: Int, tolerance: Percent) -> Reading {
   claim rig.is_source_off()
@@ -187,21 +186,17 @@ pub fn take_reading(loop_ohms: Int, tolerance: Percent) -> Reading {
     }
   }
 
-  // The last twelve pulses were three cycles, at the current and the gain that the reading gives.
+  // The last three cycles were all in range and agree, and the reading is their mean.
   claim if succeeds {
-    is_cycle(pulse_count() - 12, result.current, result.gain)
-      and is_cycle(pulse_count() - 8, result.current, result.gain)
-      and is_cycle(pulse_count() - 4, result.current, result.gain)
-  }
-
-  // Those three agree, and the reading is their mean.
-  claim if succeeds {
-    first = cycle_micro_ohms(pulse_count() - 12, result.gain)
-    second = cycle_micro_ohms(pulse_count() - 8, result.gain)
-    third = cycle_micro_ohms(pulse_count() - 4, result.gain)
-    do_agree(first, second, third, one_count(result.current, result.gain), tolerance)
+    recent_cycle(3) is some(first)
+      and recent_cycle(2) is some(second)
+      and recent_cycle(1) is some(third)
+      and do_agree(first, second, third, one_count(result.current, result.gain), tolerance)
       and result.micro_ohms == (first + second + third) / 3
   }
+
+  // The reading gives the current and the gain of every cycle since the last that was out of range.
+  claim if succeeds { have_cycles_used(result.current, result.gain) }
 
   // It tries at most twelve cycles, and a reading says how many it took.
   claim run_cycle.calls.size <= 12
@@ -210,34 +205,20 @@ pub fn take_reading(loop_ohms: Int, tolerance: Percent) -> Reading {
   (current, first_gain) = find_range(loop_ohms)
   var gain = first_gain, cycles = List<Int>()
   for count in 1..max_cycles + 1 {
-    invariant rig.is_each_pulse_read_once() and run_cycle.calls.size == count - 1
-    invariant if cycles.size >= 1 {
-      is_cycle(pulse_count() - 4, current, gain)
-        and cycles[cycles.size - 1] == cycle_micro_ohms(pulse_count() - 4, gain)
-    }
+    invariant run_cycle.calls.size == count - 1 and have_cycles_used(current, gain)
+    invariant if cycles.size >= 1 { recent_cycle(1) == cycles[cycles.size - 1] }
+    invariant if cycles.size >= 2 { recent_cycle(2) == cycles[cycles.size - 2] }
 
-    invariant if cycles.size >= 2 {
-      is_cycle(pulse_count() - 8, current, gain)
-        and cycles[cycles.size - 2] == cycle_micro_ohms(pulse_count() - 8, gain)
-    }
-
-    spec earlier = pulse_count()
     cycle = run_cycle(current, gain) else {
       gain = Gain.all.get(Int(gain) - 1) else fail Omission.overload
       cycles.clear()
       continue
     }
 
-    prove pulse_count() == earlier + 4
-    prove is_cycle(earlier, current, gain)
-    prove cycle == cycle_micro_ohms(earlier, gain)
     cycles.push(cycle)
     [first, second, third] = cycles.last_items(agreeing_cycles) else continue
     step = micro_ohms_per_count(current, gain)
     if agreed_value([first, second, third], step, tolerance) is some(micro_ohms) {
-      prove first == cycle_micro_ohms(pulse_count() - 12, gain)
-      prove second == cycle_micro_ohms(pulse_count() - 8, gain)
-      prove third == cycle_micro_ohms(pulse_count() - 4, gain)
       prove micro_ohms == (first + second + third) / 3
       prove step == one_count(current, gain)
       prove do_agree(first, second, third, step, tolerance)
