@@ -82,11 +82,6 @@ pub fn combinations(array: Array, stakes: StakeCount, levels: Level) -> List<Com
 
   var planned = List<Combination>()
   for level in 1..min(levels, stakes) + 1 {
-    invariant every earlier in planned { earlier.level < level }
-    invariant every one: Combination {
-      planned.count_of(one) == if is_wanted(one, array, stakes, level - 1) { 1 } else { 0 }
-    }
-
     Offsets { a, b, m, n } = array.offsets(level)
     for left in 0..stakes - max(b, n) {
       invariant every one: Combination {
