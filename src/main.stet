@@ -86,7 +86,8 @@ fn main() -> u8 {
                 report.watering(surveyed.contacts),
                 report.summary(surveyed),
               ].join("\n")
-            and result == if surveyed.reading_count() > 0 { 0 } else { 1 }
+            and result
+              == if surveyed.entries.any(entry => entry.outcome is :reading(_)) { 0 } else { 1 }
         }
       }
     }

@@ -58,7 +58,11 @@ pub spec fn is_wanted(combination: Combination, array: Array, stakes: Int, level
 
 // The table's order: level by level, and from left to right.
 pub spec fn comes_before(one: Combination, other: Combination) -> Bool {
-  one.level < other.level or (one.level == other.level and one.leftmost() < other.leftmost())
+  one.level < other.level or (one.level == other.level and left_end(one) < left_end(other))
+}
+
+spec fn left_end(combination: Combination) -> Int {
+  min(min(combination.a, combination.b), min(combination.m, combination.n))
 }
 
 // Returns every position of the array that fits on the line, level by level and from left to right.
