@@ -10,9 +10,12 @@
 ## Rules that must always hold
 1. No stake is connected to the current source and the voltmeter together.
 2. No relay switches while current flows.
-3. A stake that carried current has had its whole rest before it's connected to the voltmeter.
-4. Every planned combination appears exactly once, as a reading or an explained omission.
-5. A reading is only given when its repeats agree, and natural voltages don't count toward it.
+3. A stake that carried current has had the whole rest that the user asked for before it's connected to
+   the voltmeter.
+4. Every position of the chosen array, down to the chosen level, is planned. Every planned combination
+   appears exactly once, as a reading or an explained omission.
+5. A reading is only given when its last three cycles agree within the user's tolerance, and natural
+   voltages don't count toward it.
 6. When the survey ends, the current is off and every relay is open.
 
 ## Other rules

@@ -53,7 +53,7 @@ inversion, so a wall smears downward. Times are simulated, and the survey above 
 | `--tolerance PERCENT` | 2 | how closely three cycles have to agree, as a whole number from 1 to 100 |
 
 It exits with 0 if there's at least one reading, 1 if there's none, 2 for a wrong option or site, and 3
-if the output couldn't be written.
+if the output couldn't be written. A reader that closes its pipe early, as `head` does, ends it with 141.
 
 ## Site files
 
@@ -85,15 +85,21 @@ current and its relays open:
 - Before a stake is connected to the voltmeter, the driver has waited out its whole rest, counted from
   when it was last disconnected from the source. Contact tests count.
 - A survey ends with the source off and every relay open.
+- In a reading's pulse, the meters are read while the current is on, once the driver has waited 250 ms.
 
-The simulator also checks the first three on every command, from records of its own.
+The proofs stop at those commands, and take the box to do as it's told. At run time the simulator also
+checks the first three on every command, from records of its own. A proof about how a survey ends or
+what it gives says nothing of one that panics or runs out of memory.
 
 Proved of the command line:
-- There's one survey, with the array, levels, rest and tolerance in the options, on the site's stakes. The
+- The survey has the array, levels, rest and tolerance in the options, and the site's stakes. The
   simulator gets that site and that rest.
-- Unless the options or the site are refused, or the output fails, it prints that survey's report at the
-  site's spacing, and nothing else. It then exits with 0 exactly when there's a reading.
-- These start from the options and the site as they were read. Reading them is only tested.
+- Unless it shows its help, refuses the options or the site, or can't write, it prints that one
+  survey's report and nothing else. It then exits with 0 exactly when there's a reading.
+- The table and the section are given the site's spacing. The Ohm-m and depths that they work out from
+  it are only tested.
+- These start from the options and the site as they were read. Reading them, and their defaults, are
+  only tested.
 
 Proved of the results:
 - The plan has every position of the array that fits on the line, down to the last level, once each and
@@ -107,14 +113,15 @@ Proved of the results:
 - A reading is the mean of its own last three cycles, which agreed within the tolerance. In each, the
   pulses were forward, reversed, reversed and forward, at the reading's current and gain, with the
   current held and the voltage in range. That it stops as soon as three agree is only tested.
-- A cycle's resistance is what Ohm's law makes of the meter's answers. A natural voltage that's steady or
-  drifts evenly adds nothing to it.
-- The chosen order is never forecast to wait longer than the table's order. The waiting that's given for
-  the table's order is the forecast for just that order. That forecasts come true is only tested.
+- A cycle's resistance is what Ohm's law makes of the meter's answers. At a steady current, a natural
+  voltage that's steady or drifts evenly adds nothing to it.
+- The order that the search picks is never forecast to wait longer than the table's order. The waiting
+  that's given for the table's order is the forecast for just that order. That the survey follows the
+  search's order, and that forecasts come true, are only tested.
 
-Only tested: finding dry stakes, picking current and gain, the readings' accuracy, the ground model
-(against published depths and closed formulas), site files and the picture. So is how good the order
-is: it's the best possible on the short lines where every order was tried, and has no such promise on
-longer ones.
+Only tested: finding dry stakes, picking current and gain, the readings' accuracy, the simulator and its
+ground model (against published depths and closed formulas), site files, the picture, the watering list
+and the summary's counts and times. So is how good the order is: it's the best possible on the short
+lines where every order was tried, and has no such promise on longer ones.
 
 A line of 65,536 stakes has about 524,000 readings on 8 levels, and takes about 2 seconds and 150 MB.
