@@ -40,6 +40,22 @@ test "a good stake among loose ones is cleared by its second try" {
   expect contacts.count(contact => contact == :loose) == 17
 }
 
+test "every watered stake on a parched line is cleared, even the one that looks best" {
+  var ohms = List.filled(30, 500_000.0)
+  watered = [5, 10, 15, 20, 25]
+  for stake in watered { ohms[stake] = 1000.0 }
+  contacts = contacts_of(ohms)
+  for stake in watered { expect contacts[stake] == :good(2000) }
+}
+
+// Stakes 19 and 29 are the best, but their neighbors make them look worse than the first nine.
+test "the best stakes are tried against each other, even if a worse one looks better" {
+  var ohms = List.filled_by(40, stake => if stake < 9 { 45_000.0 } else { 1.0e6 })
+  for stake in [19, 29] { ohms[stake] = 8000.0 }
+  contacts = contacts_of(ohms)
+  expect contacts[19] == :dry(16_000) and contacts[29] == :dry(16_000)
+}
+
 test "a line with no contact at all" {
   expect contacts_of([loose, loose, loose, loose]) == [:loose, :loose, :loose, :loose]
 }

@@ -49,6 +49,15 @@ test "a survey with no readings says why, and exits with 1" with scenarios {
   })
 }
 
+test "four watered stakes on a parched line give their reading" with scenarios {
+  with_tool(() => {
+    watered = [6, 11, 16, 21].map(stake => "stake {stake} 1000\n").join("")
+    result = run_command("-", input: "stakes 26\ncontact 500000\n{watered}")
+    expect result.exit_code == 0 and result.stdout.contains("\n100 planned, 1 read, 99 omitted.\n")
+    expect not result.stdout.contains("  stake 6: ")
+  })
+}
+
 test "a wrong site or option is refused" with scenarios {
   with_tool(() => {
     expect run_command("x")
