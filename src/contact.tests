@@ -69,3 +69,46 @@ test "no stake looks better than it is, or worse than its neighbors explain" (va
     expect value <= contacts[stake].rank() <= value + worst / 8 + 1
   }
 }
+
+table Soil  | ohms: F64 {
+  watered   | 800.0
+  damp      | 4400.0
+  dry       | 8000.0
+  very_dry  | 45_000.0
+  parched   | 500_000.0
+  dust      | 1.0e7
+  unclipped | F64.infinity()
+}
+
+// The line has one soil at its left end and another along the rest, where three odd stakes stand.
+// Two of those are neighbors, or else none are.
+test "a stake that's listed for watering is blamed for no more than the best other stake" {
+  (left, right) = (each(Soil.all), each(Soil.all))
+  var ohms = List.filled_by(40, stake => if stake < 9 { left.ohms } else { right.ohms })
+  ohms[15] = each(Soil.all).ohms
+  odd = each(Soil.all)
+  for stake in [25, each(26, 33)] { ohms[stake] = odd.ohms }
+  contacts = contacts_of(ohms)
+
+  // A good stake is tested no further, so it's only known to be as good as it reads.
+  known = List.filled_by(40, stake => match contacts[stake] {
+    :good(reading) => F64(reading)
+    else => ohms[stake]
+  })
+
+  // Unless two neighbors touch the soil, no first test passes a current. See NOTES.md.
+  has_circuit = List
+    .filled_by(36, first => ohms[first..first + 5].count(value => value != loose))
+    .any(touching => touching >= 2)
+  for stake, contact in contacts {
+    if contact.usable_ohms() is some(reading) { expect F64(reading) >= ohms[stake] }
+
+    others = known[..stake] + known[stake + 1..]
+    pair = ohms[stake] + (others.min_by(value => value) else panic("there are others"))
+
+    // Up to 200 kΩ the source holds 1 mA, so a test is exact.
+    if has_circuit and contact.needs_water() and pair <= 200_000.0 {
+      expect F64(contact.rank()) <= pair
+    }
+  }
+}
