@@ -22,9 +22,10 @@
 - A stake needs watering if its contact is over 5 kΩ. It's still used up to 50 kΩ. Above that, its
   combinations are omitted untried, and each names the worst of its four stakes.
 - A contact is tested against up to 8 neighbors in parallel, so it reads a little high: by an eighth on
-  an even line, and by a third on one of 4 stakes. One that isn't good is tried again against the line's
-  best stake, and gets the better result. If no stake is good, the report warns that some may be better
-  than they look.
+  an even line, and by a third on one of 4 stakes. One that isn't good is tried again against the stake
+  that looks best, and then against any that those tries show may be better. A try counts for both of
+  its stakes, and each keeps its lowest result. If no stake is good, the report warns that some may be
+  better than they look.
 - A reading gets the largest current, from 0.1 to 100 mA, that its stakes allow and that doesn't
   overload the voltmeter, and then the highest gain that leaves a quarter of the range spare.
 - A cycle is four pulses of 250 ms: forward, reversed, reversed, forward. One that goes out of range is

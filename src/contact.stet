@@ -53,6 +53,32 @@ pub fn Contact.rank(self) -> Int {
   }
 }
 
+// `ohms` is the rank of a test between the partner and one other stake.
+data Pair { partner: Int, ohms: Int }
+
+// Tests each stake that isn't good against `best`, and returns the one that did best.
+fn retry_against(edit driver: Rig, edit contacts: [Contact], best: Int) -> Pair? {
+  claim rig.is_source_off() and rig.are_relays_open() and driver.knows_every_rest()
+  claim driver.rest == old driver.rest
+
+  var lowest: Pair? = none
+  for stake in 0..contacts.size {
+    if stake == best or not contacts[stake].needs_water() { continue }
+    again = judge(driver.test_contact(u16(stake), u16(best), u16(best)))
+
+    // Neither stake can be worse than the two together.
+    for tested in [stake, best] {
+      if again.rank() < contacts[tested].rank() { contacts[tested] = again }
+    }
+
+    if lowest is not some(pair) or again.rank() < pair.ohms {
+      lowest = Pair { partner: stake, ohms: again.rank() }
+    }
+  }
+
+  lowest
+}
+
 // Returns the contact of each of the rig's stakes.
 pub fn test_all(edit driver: Rig) -> List<Contact> {
   claim rig.is_source_off() and rig.are_relays_open() and driver.knows_every_rest()
@@ -66,12 +92,14 @@ pub fn test_all(edit driver: Rig) -> List<Contact> {
     contacts.push(judge(driver.test_contact(u16(stake), u16(first), u16(last))))
   }
 
-  // A good stake in a dry patch gets the blame for its neighbors, so it has a second try.
-  best = contacts.find_min_by(contact => contact.rank()) else panic("a line has stakes")
-  for stake in 0..stakes {
-    if stake == best or not contacts[stake].needs_water() { continue }
-    again = judge(driver.test_contact(u16(stake), u16(best), u16(best)))
-    if again.rank() < contacts[stake].rank() { contacts[stake] = again }
+  // A good stake in a dry patch gets the blame for its neighbors, so it's tried again. That can
+  // show a better stake to try the others against, so this goes on while it finds a better pair.
+  var best = contacts.find_min_by(contact => contact.rank()) else panic("a line has stakes")
+  var best_pair_ohms = Int.max_value()
+  while retry_against(edit driver, edit contacts, best) is some(pair) {
+    // The partner can only be the better of the two if it makes up less than half of the pair.
+    if pair.ohms >= best_pair_ohms or pair.ohms / 2 >= contacts[best].rank() { break }
+    (best, best_pair_ohms) = (pair.partner, pair.ohms)
   }
 
   contacts
