@@ -73,8 +73,11 @@ fn row(entry: Entry, contacts: [Contact], spacing: F64) -> Text {
   }
 
   claim if entry.outcome is :bad_contact(stake) {
-    result.ends_with("  omitted: stake {Int(stake) + 1} passed no current\n")
-      or result.ends_with("  omitted: stake {Int(stake) + 1} is too dry\n")
+    if contacts.get(stake) is some(:loose) {
+      result.ends_with("  omitted: stake {Int(stake) + 1} passed no current\n")
+    } else {
+      result.ends_with("  omitted: stake {Int(stake) + 1} is too dry\n")
+    }
   }
 
   var text = label(entry.combination)
