@@ -6,6 +6,19 @@
 - SPEC.md doesn't say which combinations are useful. A survey takes every position of one standard
   array (Wenner, Schlumberger or dipole-dipole) down to a chosen level.
 - "Minimize waiting" is taken as a search for a good order, with no promise that it's the best one.
+  That matters with long rests: at `--rest 3600`, 64 stakes wait 3:48 hours and 128 wait 7:13.
+- Should the 5 kΩ and 50 kΩ limits apply to a stake's own contact? They apply to its test, which reads
+  high. So `contact 45000` gives no readings, and a 3 kΩ stake in a dry patch can be listed as 6 kΩ.
+  Testing three stakes in pairs would give each one's own contact, but would drop that margin.
+- Should a line that's nearly all loose be searched for stakes that work? If no two neighbors touch the
+  soil, as when only stakes 10, 15, 20 and 25 of 32 do, all may be reported as loose, with a warning.
+  Finding them would take tests across the whole line.
+- Should a short rest get a warning? Leftover voltage then makes cycles agree on a wrong value. With
+  `soil 20`, `contact 20000` and `--array schlumberger --rest 0`, a reading is 3% off at a tolerance of 2%.
+- Should the waiting "in the table's order" allow for repeated cycles? It assumes none, so on a noisy
+  site it overstates what the order saved: 27 minutes in one case, where that order really waits 19.
+- Should a huge plan be refused? It takes about 220 bytes a combination, so every level of 65,536
+  stakes would need over 100 GB.
 
 ## Rules that must always hold
 1. No stake is connected to the current source and the voltmeter together.

@@ -44,6 +44,7 @@ In the table's order, the waiting would have been about 0:24:27.
 Current passes from A to B, and the voltage is read from M to N. Stone resists more than soil, so the
 walls are the two solid bands. The section shows each reading where it was taken, and isn't an
 inversion, so a wall smears downward. Times are simulated, and the survey above runs in under a second.
+The last line assumes that every reading takes just three cycles, so it's too high on a noisy site.
 
 | Option | Default | |
 |-|-|-|
@@ -53,7 +54,7 @@ inversion, so a wall smears downward. Times are simulated, and the survey above 
 | `--tolerance PERCENT` | 2 | how closely three cycles have to agree, as a whole number from 1 to 100 |
 
 It exits with 0 if there's at least one reading, 1 if there's none, 2 for a wrong option or site, and 3
-if the output couldn't be written. A reader that closes its pipe early, as `head` does, ends it with 141.
+if the report couldn't be written. A reader that closes its pipe early, as `head` does, ends it with 141.
 
 ## Site files
 
@@ -94,8 +95,8 @@ what it gives says nothing of one that panics or runs out of memory.
 Proved of the command line:
 - The survey has the array, levels, rest and tolerance in the options, and the site's stakes. The
   simulator gets that site and that rest.
-- Unless it shows its help, refuses the options or the site, or can't write, it prints that one
-  survey's report and nothing else. It then exits with 0 exactly when there's a reading.
+- Unless it shows its help, refuses the options or the site, or can't write, its standard output is
+  that one survey's report and nothing else. It then exits with 0 exactly when there's a reading.
 - The table and the section are given the site's spacing. The Ohm-m and depths that they work out from
   it are only tested.
 - These start from the options and the site as they were read. Reading them, and their defaults, are
@@ -114,10 +115,12 @@ Proved of the results:
   pulses were forward, reversed, reversed and forward, at the reading's current and gain, with the
   current held and the voltage in range. That it stops as soon as three agree is only tested.
 - A cycle's resistance is what Ohm's law makes of the meter's answers. At a steady current, a natural
-  voltage that's steady or drifts evenly adds nothing to it.
-- The order that the search picks is never forecast to wait longer than the table's order. The waiting
-  that's given for the table's order is the forecast for just that order. That the survey follows the
-  search's order, and that forecasts come true, are only tested.
+  voltage that's steady, or changes by the same amount from each pulse to the next, adds nothing to it.
+  That the pulses are evenly spaced in time is only tested.
+- The order that's picked is never forecast to wait longer than the table's order, since the two are
+  compared on every run. The waiting that's given for the table's order is the forecast for just that
+  order. That the survey follows the picked order, and that forecasts come true on a quiet site, are
+  only tested.
 
 Only tested: finding dry stakes, picking current and gain, the readings' accuracy, the simulator and its
 ground model (against published depths and closed formulas), site files, the picture, the watering list
