@@ -14,7 +14,7 @@
   soil, as when only stakes 10, 15, 20 and 25 of 32 do, all may be reported as loose, with a warning.
   Finding them would take tests across the whole line.
 - Should a short rest get a warning? Leftover voltage then makes cycles agree on a wrong value. With
-  `soil 20`, `contact 20000` and `--array schlumberger --rest 0`, a reading is 3% off at a tolerance of 2%.
+  `soil 20`, `contact 20000` and `--array schlumberger --rest 0`, a reading is 4% off at a tolerance of 2%.
 - Should the waiting "in the table's order" allow for repeated cycles? It assumes none, so on a noisy
   site it overstates what the order saved: 27 minutes in one case, where that order really waits 19.
 - Should a huge plan be refused? It takes about 220 bytes a combination, so every level of 65,536
