@@ -1,24 +1,8 @@
 # Notes
 
 ## Open questions
-- SPEC.md doesn't say how long a stake rests. It's 30 seconds unless `--rest` says otherwise, and a
-  contact test counts as carrying current.
-- SPEC.md doesn't say which combinations are useful. A survey takes every position of one standard
-  array (Wenner, Schlumberger or dipole-dipole) down to a chosen level.
-- "Minimize waiting" is taken as a search for a good order, with no promise that it's the best one.
-  That matters with long rests: at `--rest 3600`, 64 stakes wait 3:48 hours and 128 wait 7:13.
-- Should the 5 kΩ and 50 kΩ limits apply to a stake's own contact? They apply to its test, which reads
-  high. So `contact 45000` gives no readings, and a 3 kΩ stake in a dry patch can be listed as 6 kΩ.
-  Testing three stakes in pairs would give each one's own contact, but would drop that margin.
-- Should a line that's nearly all loose be searched for stakes that work? If no two neighbors touch the
-  soil, as when only stakes 10, 15, 20 and 25 of 32 do, all may be reported as loose, with a warning.
-  Finding them would take tests across the whole line.
-- Should a short rest get a warning? Leftover voltage then makes cycles agree on a wrong value. With
-  `soil 20`, `contact 20000` and `--array schlumberger --rest 0`, a reading is 4% off at a tolerance of 2%.
-- Should the waiting "in the table's order" allow for repeated cycles? It assumes none, so on a noisy
-  site it overstates what the order saved: 27 minutes in one case, where that order really waits 19.
-- Should a huge plan be refused? It takes about 220 bytes a combination, so every level of 65,536
-  stakes would need over 100 GB.
+- Should a saved `ohms` with a seventh decimal that isn't 0 be accepted? It's refused, since no survey
+  gives one, and rounding it to the file's six decimals would alter a saved reading.
 
 ## Rules that must always hold
 1. No stake is connected to the current source and the voltmeter together.
@@ -26,19 +10,38 @@
 3. A stake that carried current has had the whole rest that the user asked for before it's connected to
    the voltmeter.
 4. Every position of the chosen array, down to the chosen level, is planned. Every planned combination
-   appears exactly once, as a reading or an explained omission.
+   appears exactly once, as a reading or an explained omission. That holds in the report and in the
+   saved file, after any series of resumes.
 5. A reading is only given when its last three cycles agree within the user's tolerance, and natural
-   voltages don't count toward it.
+   voltages don't count toward it. A kept reading was held to today's tolerance or a tighter one.
 6. When the survey ends, the current is off and every relay is open.
+7. A saved reading is never lost or altered, unless a tighter reading of the same combination replaces
+   it. A failed or interrupted write leaves the old file whole.
 
 ## Other rules
+- A stake rests for 30 seconds unless `--rest` says otherwise, and a contact test counts as carrying
+  current.
+- A short rest gets no warning, though leftover voltage can then make cycles agree on a wrong value. With
+  `soil 20`, `contact 20000` and `--array schlumberger --rest 0`, a reading is 4% off at a tolerance of 2%.
+- A survey takes every position of one standard array (Wenner, Schlumberger or dipole-dipole) down to a
+  chosen level.
+- The plan has no cap. It takes about 220 bytes a combination, so every level of 65,536 stakes would
+  need over 100 GB.
+- The order comes from a search for little waiting, and needn't be the best one. That matters with long
+  rests: at `--rest 3600`, 64 stakes wait 3:48 hours and 128 wait 7:13.
+- The waiting "in the table's order" is forecast without repeated cycles. So on a noisy site it
+  overstates what the order saved: 27 minutes in one case, where that order really waits 19.
 - A stake needs watering if its contact is over 5 kΩ. It's still used up to 50 kΩ. Above that, its
   combinations are omitted untried, and each names the worst of its four stakes.
+- Those two limits apply to a stake's test, which reads high, and not to its own contact. So
+  `contact 45000` gives no readings, and a 3 kΩ stake in a dry patch can be listed as 6 kΩ.
 - A contact is tested against up to 8 neighbors in parallel, so it reads a little high: by an eighth on
   an even line, and by a third on one of 4 stakes. One that isn't good is tried again against the stake
   that looks best, and then against any that those tries show may be better. A try counts for both of
   its stakes, and each keeps its lowest result. If no stake is good, the report warns that some may be
   better than they look.
+- A line that's nearly all loose isn't searched for stakes that work. If no two neighbors touch the
+  soil, as when only stakes 10, 15, 20 and 25 of 32 do, all may be reported as loose, with that warning.
 - A reading gets the largest current, from 0.1 to 100 mA, that its stakes allow and that doesn't
   overload the voltmeter, and then the highest gain that leaves a quarter of the range spare.
 - A cycle is four pulses of 250 ms: forward, reversed, reversed, forward. One that goes out of range is
@@ -51,3 +54,14 @@
   investigation, in kilometers from 10 km on. A line of over 35 stakes is drawn in panels.
 - In a site file, a setting or a stake that's given twice is refused. So is a number outside a generous
   physical range, which the message gives.
+- `--save` only makes a new file, and `--resume` only updates one that's there. A refusal comes before
+  any surveying, and changes no file.
+- A resume tests every contact afresh. It keeps each saved reading whose tolerance is today's or
+  tighter, even if its stake is now unusable, and surveys the rest of today's plan. A looser reading
+  that can't be replaced stays in the file, and doesn't count toward exiting with 0.
+- The file is written before the report, and each is tried whether or not the other can be written.
+- If FILE is made or changed by something else during a survey, it's left as it is. That counts as a
+  file that can't be written, so the report is printed and the exit is 3.
+- In a saved file, cells may be quoted and numbers may have an exponent, as in `1E-06`. A row of 13 empty
+  cells is a blank line. The `omitted` column is never read, and nor are an omission's other results.
+- A refusal's line number counts from the heading, even if blank lines come before it.
