@@ -5,7 +5,8 @@ import ./rig { counts_in, is_sound_pulse, microamps_in, pulse_count }
 
 pub type Percent = Int where 1 <= it <= 100
 
-pub data Reading { micro_ohms: Int, current: Current, gain: Gain, cycles: Int }
+// `tolerance` is what its cycles had to agree within.
+pub data Reading { micro_ohms: Int, current: Current, gain: Gain, cycles: Int, tolerance: Percent }
 
 pub fn Reading.ohms(self) -> F64 { F64(@micro_ohms) / 1.0e6 }
 
@@ -198,6 +199,9 @@ pub fn take_reading(loop_ohms: Int, tolerance: Percent) -> Reading {
   // The reading gives the current and the gain of every cycle since the last that was out of range.
   claim if succeeds { have_cycles_used(result.current, result.gain) }
 
+  // It says what tolerance it was held to.
+  claim if succeeds { result.tolerance == tolerance }
+
   // It tries at most twelve cycles, and a reading says how many it took.
   claim run_cycle.calls.size <= 12
   claim if succeeds { result.cycles == run_cycle.calls.size }
@@ -222,7 +226,7 @@ pub fn take_reading(loop_ohms: Int, tolerance: Percent) -> Reading {
       prove micro_ohms == (first + second + third) / 3
       prove step == one_count(current, gain)
       prove do_agree(first, second, third, step, tolerance)
-      return Reading { micro_ohms, current, gain, cycles: count }
+      return Reading { micro_ohms, current, gain, cycles: count, tolerance }
     }
   }
 

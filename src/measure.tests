@@ -22,7 +22,7 @@ test "a quiet site takes the fewest cycles, in the quickest time"
     with Instrument = Simulator(quiet, 0) {
   connect(wenner)
   expect take_reading(2000, 2)
-    == Reading { micro_ohms: 15_915_520, current: :ma50, gain: :x4, cycles: 3 }
+    == Reading { micro_ohms: 15_915_520, current: :ma50, gain: :x4, cycles: 3, tolerance: 2 }
   expect Instrument.open_relays() == quickest_millis
 }
 
@@ -86,7 +86,7 @@ test "it repeats until three cycles in a row agree" with Instrument = Simulator(
   connect(wenner)
   script(10_000, [10_000, 10_000, 12_000, 10_000, 10_199, 10_101])
   expect take_reading(2000, 2)
-    == Reading { micro_ohms: 10_100 * 5120, current: :ma50, gain: :x1, cycles: 6 }
+    == Reading { micro_ohms: 10_100 * 5120, current: :ma50, gain: :x1, cycles: 6, tolerance: 2 }
 }
 
 test "it gives up after twelve cycles" with Instrument = Simulator(quiet, 0) {
@@ -101,7 +101,7 @@ test "a cycle that's out of range is never used, and lowers the gain"
   connect(wenner)
   script(100, [6400, 6400, full_scale, full_scale, 400, 400, 400])
   expect take_reading(2000, 2)
-    == Reading { micro_ohms: 100 * 5120, current: :ma50, gain: :x4, cycles: 7 }
+    == Reading { micro_ohms: 100 * 5120, current: :ma50, gain: :x4, cycles: 7, tolerance: 2 }
 }
 
 test "a stake that comes loose during a reading spoils it" with Instrument = Simulator(quiet, 0) {
@@ -134,7 +134,7 @@ fn plain_reading(signals: [Counts], tolerance: Int) -> Reading {
     if latest.size == 3
         and latest.all(one => latest.all(other => (one - other + 1) * 100 <= tolerance * other)) {
       micro_ohms = latest.sum() * (if gain == :x1 { 5120 } else { 1280 }) / 3
-      return Reading { micro_ohms, current: :ma50, gain, cycles: index + 1 }
+      return Reading { micro_ohms, current: :ma50, gain, cycles: index + 1, tolerance }
     }
   }
 

@@ -7,7 +7,14 @@ expect clock_time(3_599_500) == "1:00:00" and clock_time(61_499) == "0:01:01"
 
 test "each outcome has its row" {
   combination = Combination { level: 1, a: 0, m: 1, n: 2, b: 3 }
-  reading = measure.Reading { micro_ohms: 15_915_494, current: :ua200, gain: :x256, cycles: 4 }
+  reading = measure.Reading {
+    micro_ohms: 15_915_494,
+    current: :ua200,
+    gain: :x256,
+    cycles: 4,
+    tolerance: 2,
+  }
+
   var entries: List<Entry> = [
     Entry { combination, started: 65_000, outcome: :reading(reading) },
     Entry { combination, started: none, outcome: :bad_contact(1) },
