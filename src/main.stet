@@ -12,6 +12,7 @@ import ./section
 import ./simulator { Simulator }
 import ./site
 import ./survey
+import ./survey_file
 
 // survey.run proves the safety rules, so nothing else may reach the instrument.
 claim never uses Instrument except [survey.run]
@@ -23,16 +24,23 @@ data Options {
   levels: plan.Level = 8,          // how many depths to measure
   rest: RestSeconds = 30,          // how long a stake rests between carrying current and measuring
   tolerance: measure.Percent = 2,  // how closely three cycles in a row have to agree
+  save: cli.File?,                 // also write the survey to this new CSV file
 }
 
 Options is cli.Cli {
-  site as "SITE", array as "--array", rest as "--rest SECONDS", tolerance as "--tolerance PERCENT"
+  site as "SITE",
+  array as "--array",
+  rest as "--rest SECONDS",
+  tolerance as "--tolerance PERCENT",
+  save as "--save FILE"
 }
 
 // A day is far more than a stake needs, and keeps the longest survey's clock from overflowing.
 type RestSeconds = Int where 0 <= it <= 86_400
 
 data BadInput { message: Text }
+
+fn BadInput.report(self) -> u8 { io.report(2, "wallsurvey: {system.unquoted_line(@message)}") }
 
 fn read_site(file: cli.FileOrDash) -> site.Site {
   bytes = io.reader_or_stdin(file.path()).read_all() catch e { fail BadInput { message: "{e}" } }
@@ -42,6 +50,24 @@ fn read_site(file: cli.FileOrDash) -> site.Site {
     place = if e.line_number is some(number) { "line {number}: " } else { "" }
     fail BadInput { message: place + e.message }
   }
+}
+
+fn refuse_existing(file: cli.File) {
+  // If it can't even be looked for, the save will fail and say why. A save never replaces a file.
+  is_taken = io.exists(file.path()) catch _ { false }
+  if is_taken {
+    fail BadInput { message: "{file} already exists, and --save only makes a new file" }
+  }
+}
+
+fn report_lost_output(reason: io.Error) -> u8 {
+  io.report(3, "wallsurvey: the output is incomplete: {reason}")
+}
+
+// Prints with write_stdout, so that a closed pipe can't end the program before it has said why.
+fn print_unsaved(printout: Str, reason: io.Error) -> u8 {
+  io.write_stdout(printout) catch e { _ = report_lost_output(e) }
+  io.report(3, "wallsurvey: the survey couldn't be saved: {reason}")
 }
 
 fn section_title(array: plan.Array, spacing: F64) -> Text {
@@ -94,12 +120,16 @@ fn main() -> u8 {
   }
 
   // Nothing else stops it.
-  claim if result == 2 { cli.read<Options> failed _ or read_site failed _ }
-  claim if result == 3 { io.with_stdout failed _ }
+  claim if result == 2 {
+    cli.read<Options> failed _ or read_site failed _ or refuse_existing failed _
+  }
+
+  claim if result == 3 { io.with_stdout failed _ or io.save_new failed _ }
 
   options = cli.read<Options>("wallsurvey") catch e { return cli.report(e) }
-  field = read_site(options.site) catch e {
-    return io.report(2, "wallsurvey: {system.unquoted_line(e.message)}")
+  field = read_site(options.site) catch e { return e.report() }
+  if options.save is some(file) {
+    refuse_existing(file) catch e { return e.report() }
   }
 
   planned = plan.combinations(options.array, field.stakes, options.levels)
@@ -108,16 +138,22 @@ fn main() -> u8 {
     survey.run(field.stakes, planned, rest, options.tolerance)
   }
 
-  parts = [
+  printout = [
     report.readings(done, field.spacing),
     section_title(options.array, field.spacing),
     section.draw(done, field.spacing),
     report.watering(done.contacts),
     report.summary(done),
-  ]
-  io.with_stdout(add => add(parts.join("\n"))) catch e {
-    return io.report(3, "wallsurvey: the output is incomplete: {e}")
+  ].join("\n")
+
+  // The file comes first, since printing to a closed pipe ends the program.
+  if options.save is some(file) {
+    io.save_new(file.path(), survey_file.text(done, field.spacing)) catch e {
+      return print_unsaved(printout, e)
+    }
   }
+
+  io.with_stdout(add => add(printout)) catch e { return report_lost_output(e) }
 
   if done.reading_count() == 0 { return io.report(1, "wallsurvey: no reading could be taken") }
   0

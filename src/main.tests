@@ -1,5 +1,5 @@
 // These tests run the real main on a simulated machine.
-import server/scenarios { CommandResult, run_command }
+import server/scenarios { CommandResult, read_file, run_command, set_disk_fault, write_file }
 
 fn with_tool(scene: fn()) {
   scenarios.run(main, autostart: false, files: [("five", "stakes 5\n")], scene)
@@ -214,5 +214,83 @@ test "one reading is enough for exit code 0, and an empty site is refused" with 
       exit_code: 2,
       stderr: "wallsurvey: a site begins with its number of stakes, as in: stakes 32\n",
     }
+  })
+}
+
+// The tests below save surveys.
+
+const heading: Str = "spacing,level,a,b,m,n,tolerance,ma,gain,cycles,ohms,ohm_m,omitted\n"
+
+fn quiet(stakes: Int, more: Str = "") -> Text { "stakes {stakes}\nnoise 0\nnatural 0\n{more}" }
+
+fn is_refused(result: CommandResult, words: Str) -> Bool {
+  result.exit_code == 2 and result.stdout == "" and result.stderr.contains(words)
+}
+
+test "a saved survey has its usual report, and a row in the file for each combination"
+    with scenarios {
+  with_tool(() => {
+    result = run_command("- --save north.csv", input: quiet(5, "stake 5 loose"))
+    expect result == run_command("-", input: quiet(5, "stake 5 loose"))
+    expect result == CommandResult {
+      stdout: """
+        Level     A     B     M     N     Time Current Gain Cycles      Ohms     Ohm-m
+            1     1     4     2     3  0:00:32   50 mA    1      3     31.83     100.0
+            1     2     5     3     4        -  omitted: stake 5 passed no current
+
+        Wenner section, with stakes 0.5 m apart. W marks one to water.
+
+            stake  1       5
+            depth  | | | | W
+           0.26 m    ··xx
+
+        Ohm-m:  ·· 110.0 ░░ 121.0 ▒▒ 133.1 ▓▓ 146.4 ██   xx omitted
+
+        Water these stakes:
+          stake 5: no contact, so check its clip and push it in too
+
+        2 planned, 1 read, 1 omitted.
+        It took 0:00:35, of which 0:00:30 was waiting for stakes to rest.
+        In the table's order, the waiting would have been about 0:00:30.
+
+        """,
+    }
+
+    expect read_file("north.csv")
+      == heading
+        + "0.5,1,1,4,2,3,2,50,1,3,31.831040,100.0,\n"
+        + "0.5,1,2,5,3,4,,,,,,,stake 5 passed no current\n"
+  })
+}
+
+test "a survey with no readings is saved too" with scenarios {
+  with_tool(() => {
+    expect run_command("- --save dry.csv", input: "stakes 4\ncontact 80000").exit_code == 1
+    expect read_file("dry.csv") == heading + "0.5,1,1,4,2,3,,,,,,,stake 1 is too dry\n"
+  })
+}
+
+test "a save is refused if its file exists, or is -" with scenarios {
+  contents = each("", heading, "notes")
+  with_tool(() => {
+    write_file("north.csv", contents)
+    expect run_command("five --save north.csv") == CommandResult {
+      exit_code: 2,
+      stderr: "wallsurvey: north.csv already exists, and --save only makes a new file\n",
+    }
+
+    expect read_file("north.csv") == contents
+    expect is_refused(run_command("five --save -"), "--save") and read_file("-") is none
+  })
+}
+
+test "a survey that can't be saved is still reported, and exits with 3" with scenarios {
+  field = each("stakes 5", "stakes 4\ncontact 80000")
+  with_tool(() => {
+    set_disk_fault(:full)
+    result = run_command("- --save north.csv", input: field)
+    expect result.exit_code == 3 and result.stdout == run_command("-", input: field).stdout
+    expect result.stderr.contains("couldn't be saved: \"north.csv\"")
+    expect read_file("north.csv") is none
   })
 }

@@ -1,6 +1,7 @@
 // Takes one reading from four connected stakes: picks the current and the gain, and then repeats a
 // cycle of reversals until the results agree.
 import ./instrument { Counts, Current, Gain, Polarity, full_scale, max_millivolts, relay_millis }
+import ./plan { Combination }
 import ./rig { counts_in, is_sound_pulse, microamps_in, pulse_count }
 
 pub type Percent = Int where 1 <= it <= 100
@@ -9,6 +10,10 @@ pub type Percent = Int where 1 <= it <= 100
 pub data Reading { micro_ohms: Int, current: Current, gain: Gain, cycles: Int, tolerance: Percent }
 
 pub fn Reading.ohms(self) -> F64 { F64(@micro_ohms) / 1.0e6 }
+
+pub fn Reading.ohm_meters(self, combination: Combination, spacing: F64) -> F64 {
+  @ohms() * combination.geometric_factor(spacing)
+}
 
 pub type Omission =
   | no_current  // The source couldn't hold its current.

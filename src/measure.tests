@@ -1,6 +1,5 @@
 import ./ground
 import ./instrument { Instrument }
-import ./plan { Combination }
 import ./simulator { Simulator }
 import ./site { Site }
 

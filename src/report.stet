@@ -2,7 +2,7 @@
 import ./contact { Contact }
 import ./instrument { Current, Millis }
 import ./measure { Omission }
-import ./plan { Combination }
+import ./plan { Combination, Stake }
 import ./survey { Entry, Survey }
 
 // Shows four digits, or more for a whole number that needs them.
@@ -21,12 +21,17 @@ fn clock_time(millis: Millis) -> Text {
   "{seconds / 3600}:{(seconds / 60 % 60).zero_pad(2)}:{(seconds % 60).zero_pad(2)}"
 }
 
-fn current_text(current: Current) -> Text {
+pub fn milliamps(current: Current) -> Text {
   (whole, tenths) = (current.microamps / 1000, current.microamps / 100)
-  if whole > 0 { "{whole} mA" } else { "0.{tenths} mA" }
+  if whole > 0 { "{whole}" } else { "0.{tenths}" }
 }
 
-fn explain(omission: Omission) -> Text {
+pub fn blame(stake: Stake, contacts: [Contact]) -> Text {
+  trouble = if contacts[stake] is :loose { "passed no current" } else { "is too dry" }
+  "stake {Int(stake) + 1} {trouble}"
+}
+
+pub fn explain(omission: Omission) -> Text {
   claim not result.is_empty()
 
   match omission {
@@ -84,16 +89,13 @@ fn row(entry: Entry, contacts: [Contact], spacing: F64) -> Text {
   add_cell(edit text, if entry.started is some(time) { clock_time(time) } else { "-" }, 8)
   match entry.outcome {
     :reading(reading) => {
-      add_cell(edit text, current_text(reading.current), 7)
+      add_cell(edit text, "{milliamps(reading.current)} mA", 7)
       add_cell(edit text, "{reading.gain.factor}", 4)
       add_cell(edit text, "{reading.cycles}", 6)
       add_cell(edit text, figure(reading.ohms()), 9)
-      add_cell(edit text, figure(reading.ohms() * entry.combination.geometric_factor(spacing)), 9)
+      add_cell(edit text, figure(reading.ohm_meters(entry.combination, spacing)), 9)
     }
-    :bad_contact(stake) => {
-      trouble = if contacts[stake] is :loose { "passed no current" } else { "is too dry" }
-      text.add("  omitted: stake {Int(stake) + 1} {trouble}")
-    }
+    :bad_contact(stake) => text.add("  omitted: {blame(stake, contacts)}")
     :omitted(omission) => text.add("  omitted: {explain(omission)}")
   }
 

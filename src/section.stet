@@ -40,7 +40,7 @@ fn Scale.legend(self) -> Text {
 
 fn resistivity(entry: Entry, spacing: F64) -> F64? {
   :reading(reading) = entry.outcome else return none
-  reading.ohms() * entry.combination.geometric_factor(spacing)
+  reading.ohm_meters(entry.combination, spacing)
 }
 
 // Adds the part of a row that's in a panel, unless that's blank.
