@@ -77,14 +77,14 @@ fn section_title(array: plan.Array, spacing: F64) -> Text {
 fn main() -> u8 {
   // There's one survey, with the rest and the tolerance that the user asked for.
   claim survey.run.calls.size <= 1
-  claim before survey.run(_, _, rest, tolerance) {
+  claim before survey.run(_, _, _, rest, tolerance) {
     any cli.read<Options> returned asked {
       rest == asked.rest * 1000 and tolerance == asked.tolerance
     }
   }
 
   // Its plan is every position of the user's array on the user's line, down to the user's level.
-  claim before survey.run(stakes, planned, _, _) {
+  claim before survey.run(stakes, planned, _, _, _) {
     any cli.read<Options> returned asked {
       any read_site returned given {
         stakes == given.stakes
@@ -110,10 +110,14 @@ fn main() -> u8 {
                 section_title(asked.array, given.spacing),
                 section.draw(surveyed, given.spacing),
                 report.watering(surveyed.contacts),
-                report.summary(surveyed),
+                report.summary(surveyed, false),
               ].join("\n")
             and result
-              == if surveyed.entries.any(entry => entry.outcome is :reading(_)) { 0 } else { 1 }
+              == if surveyed.entries.any(entry => entry.outcome is :reading(_) | :kept(_)) {
+                0
+              } else {
+                1
+              }
         }
       }
     }
@@ -135,7 +139,7 @@ fn main() -> u8 {
   planned = plan.combinations(options.array, field.stakes, options.levels)
   rest = options.rest * 1000
   done = with Instrument = Simulator(field, rest) {
-    survey.run(field.stakes, planned, rest, options.tolerance)
+    survey.run(field.stakes, planned, Map(), rest, options.tolerance)
   }
 
   printout = [
@@ -143,7 +147,7 @@ fn main() -> u8 {
     section_title(options.array, field.spacing),
     section.draw(done, field.spacing),
     report.watering(done.contacts),
-    report.summary(done),
+    report.summary(done, false),
   ].join("\n")
 
   // The file comes first, since printing to a closed pipe ends the program.

@@ -71,6 +71,11 @@ fn label(combination: Combination) -> Text {
   text
 }
 
+fn time_cell(entry: Entry) -> Text {
+  if entry.started is some(time) { return clock_time(time) }
+  if entry.outcome is :kept(_) { "kept" } else { "-" }
+}
+
 fn row(entry: Entry, contacts: [Contact], spacing: F64) -> Text {
   claim result.starts_with(label(entry.combination)) and result.ends_with("\n")
   claim if entry.outcome is :omitted(omission) {
@@ -86,9 +91,9 @@ fn row(entry: Entry, contacts: [Contact], spacing: F64) -> Text {
   }
 
   var text = label(entry.combination)
-  add_cell(edit text, if entry.started is some(time) { clock_time(time) } else { "-" }, 8)
+  add_cell(edit text, time_cell(entry), 8)
   match entry.outcome {
-    :reading(reading) => {
+    :reading(reading) | :kept(reading) => {
       add_cell(edit text, "{milliamps(reading.current)} mA", 7)
       add_cell(edit text, "{reading.gain.factor}", 4)
       add_cell(edit text, "{reading.cycles}", 6)
@@ -134,9 +139,10 @@ pub fn watering(contacts: [Contact]) -> Text {
   if lines.is_empty() { "No stake needs watering.\n" } else { "Water these stakes:\n{lines}" }
 }
 
-pub fn summary(done: Survey) -> Text {
-  (planned, taken) = (done.entries.size, done.reading_count())
-  "{planned} planned, {taken} read, {planned - taken} omitted.\n"
+pub fn summary(done: Survey, is_resumed: Bool) -> Text {
+  (planned, taken, kept) = (done.entries.size, done.reading_count(), done.kept_count())
+  kept_part = if is_resumed { " {kept} kept," } else { "" }
+  "{planned} planned,{kept_part} {taken - kept} read, {planned - taken} omitted.\n"
     + "It took {clock_time(done.finished)}, of which {clock_time(done.waited)} was waiting for stakes to rest.\n"
     + "In the table's order, the waiting would have been about {clock_time(done.unordered_waiting)}.\n"
 }

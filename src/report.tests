@@ -17,6 +17,7 @@ test "each outcome has its row" {
 
   var entries: List<Entry> = [
     Entry { combination, started: 65_000, outcome: :reading(reading) },
+    Entry { combination, started: none, outcome: :kept(reading) },
     Entry { combination, started: none, outcome: :bad_contact(1) },
     Entry { combination, started: none, outcome: :bad_contact(2) },
   ]
@@ -35,6 +36,7 @@ test "each outcome has its row" {
   expect readings(done, 1.0) == """
     Level     A     B     M     N     Time Current Gain Cycles      Ohms     Ohm-m
         1     1     4     2     3  0:01:05  0.2 mA  256      4     15.92     100.0
+        1     1     4     2     3     kept  0.2 mA  256      4     15.92     100.0
         1     1     4     2     3        -  omitted: stake 2 passed no current
         1     1     4     2     3        -  omitted: stake 3 is too dry
         1     1     4     2     3  0:00:00  omitted: the source couldn't hold its current
@@ -44,6 +46,7 @@ test "each outcome has its row" {
         1     1     4     2     3  0:00:00  omitted: no agreement in 12 cycles
 
     """
+  expect summary(done, true).starts_with("9 planned, 1 kept, 1 read, 7 omitted.\n")
 }
 
 test "every stake that isn't good is listed for watering" {

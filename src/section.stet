@@ -39,8 +39,7 @@ fn Scale.legend(self) -> Text {
 }
 
 fn resistivity(entry: Entry, spacing: F64) -> F64? {
-  :reading(reading) = entry.outcome else return none
-  reading.ohm_meters(entry.combination, spacing)
+  entry.reading().map(reading => reading.ohm_meters(entry.combination, spacing))
 }
 
 // Adds the part of a row that's in a panel, unless that's blank.

@@ -8,11 +8,22 @@ import ./schedule
 
 pub type Outcome =
   | reading(measure.Reading)
-  | bad_contact(Stake)  // It wasn't tried, because this stake can't be used.
+  | kept(measure.Reading)  // It wasn't tried, because an earlier run took this reading.
+  | bad_contact(Stake)     // It wasn't tried, because this stake can't be used.
   | omitted(measure.Omission)
 
 // `started` is none for a combination that wasn't tried.
 pub data Entry { combination: Combination, started: Millis?, outcome: Outcome }
+
+pub fn Entry.reading(self) -> measure.Reading? {
+  match @outcome {
+    :reading(reading) | :kept(reading) => reading
+    :bad_contact(_) | :omitted(_) => none
+  }
+}
+
+// The readings that earlier runs took.
+pub type Saved = Map<Combination, measure.Reading>
 
 pub data Survey {
   contacts: List<Contact>,
@@ -22,7 +33,10 @@ pub data Survey {
   unordered_waiting: Millis,  // what was forecast for the plan's own order
 }
 
-pub fn Survey.reading_count(self) -> Int { @entries.count(entry => entry.outcome is :reading(_)) }
+// This includes the readings that were kept.
+pub fn Survey.reading_count(self) -> Int { @entries.count(entry => entry.reading() is not none) }
+
+pub fn Survey.kept_count(self) -> Int { @entries.count(entry => entry.outcome is :kept(_)) }
 
 // Names the worst of the four, since a good stake looks bad too if it has only bad ones to be
 // tested against.
@@ -50,7 +64,7 @@ fn read_connected(combination: Combination, ohms: Int, tolerance: measure.Percen
   claim match result.outcome {
     :reading(reading) => measure.take_reading returned reading
     :omitted(reason) => measure.take_reading failed reason
-    :bad_contact(_) => false
+    :kept(_) | :bad_contact(_) => false
   }
 
   started = rig.now()
@@ -67,13 +81,40 @@ spec fn are_all_usable(contacts: [Contact], combination: Combination) -> Bool {
 }
 
 spec fn is_explained(entry: Entry, contacts: [Contact]) -> Bool {
-  if entry.outcome is :bad_contact(stake) {
-    entry.started is none
+  match entry.outcome {
+    :kept(_) => entry.started is none
+    :bad_contact(stake) => entry.started is none
       and entry.combination.stakes().has(stake)
       and not is_usable(contacts, stake)
-  } else {
-    entry.started is not none and are_all_usable(contacts, entry.combination)
+    :reading(_) | :omitted(_) =>
+      entry.started is not none and are_all_usable(contacts, entry.combination)
   }
+}
+
+// An earlier run read the combination, at this tolerance or a tighter one.
+spec fn is_settled(combination: Combination, saved: Saved, tolerance: Int) -> Bool {
+  saved.get(combination) is some(reading) and reading.tolerance <= tolerance
+}
+
+spec fn is_kept_if_settled(entry: Entry, saved: Saved, tolerance: Int) -> Bool {
+  if entry.outcome is :kept(reading) {
+    is_settled(entry.combination, saved, tolerance) and saved.get(entry.combination) == reading
+  } else {
+    not is_settled(entry.combination, saved, tolerance)
+  }
+}
+
+spec fn is_due(
+  combination: Combination,
+  saved: Saved,
+  tolerance: Int,
+  contacts: [Contact],
+) -> Bool {
+  not is_settled(combination, saved, tolerance) and are_all_usable(contacts, combination)
+}
+
+spec fn meets(entry: Entry, tolerance: Int) -> Bool {
+  if entry.outcome is :reading(reading) | :kept(reading) { reading.tolerance <= tolerance }
 }
 
 spec fn was_read(entry: Entry) -> Bool {
@@ -87,6 +128,7 @@ spec fn times_listed(entries: [Entry], combination: Combination) -> Int {
 pub fn run(
   stakes: StakeCount,
   planned: [Combination],
+  saved: Saved,
   rest: Millis,
   tolerance: measure.Percent,
 ) -> Survey {
@@ -121,8 +163,16 @@ pub fn run(
   // Every reading is held to the tolerance that was asked for.
   claim before measure.take_reading(_, allowed) { allowed == tolerance }
 
-  // A combination is left untried if and only if one of its stakes can't be used. Any other has the
-  // outcome of its own try.
+  // No reading in the results is looser than that, whichever run took it.
+  claim every entry in result.entries { meets(entry, tolerance) }
+
+  // A saved reading is kept, just as it was, if and only if it's tight enough. It isn't measured
+  // again.
+  claim every entry in result.entries { is_kept_if_settled(entry, saved, tolerance) }
+  claim before read_connected(combination, _, _) { not is_settled(combination, saved, tolerance) }
+
+  // Of the rest, a combination is left untried if and only if one of its stakes can't be used. Any
+  // other has the outcome of its own try.
   claim every entry in result.entries { is_explained(entry, result.contacts) }
   claim every entry in result.entries { entry.started is none or was_read(entry) }
 
@@ -133,7 +183,7 @@ pub fn run(
   // order.
   claim any schedule.Timeline.waiting(start, tried) returned waiting {
     waiting == result.unordered_waiting
-      and tried == planned.filter(combination => are_all_usable(result.contacts, combination))
+      and tried == planned.filter(one => is_due(one, saved, tolerance, result.contacts))
       and start.rest == rest
   }
 
@@ -147,9 +197,11 @@ pub fn run(
     }
 
     invariant every entry in entries { entry.started is none and is_explained(entry, contacts) }
-    invariant usable == planned[..at].filter(one => are_all_usable(contacts, one))
+    invariant usable == planned[..at].filter(one => is_due(one, saved, tolerance, contacts))
 
-    if unusable_stake(contacts, combination) is some(stake) {
+    if saved.get(combination) is some(reading) and reading.tolerance <= tolerance {
+      entries.push(Entry { combination, started: none, outcome: :kept(reading) })
+    } else if unusable_stake(contacts, combination) is some(stake) {
       entries.push(Entry { combination, started: none, outcome: :bad_contact(stake) })
     } else {
       usable.push(combination)

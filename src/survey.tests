@@ -12,8 +12,8 @@ table Soil | ohms: F64 {
   loose    | F64.infinity()
 }
 
-fn survey_of(field: Site, planned: [Combination], rest: Millis) -> Survey {
-  with Instrument = Simulator(field, rest) { run(field.stakes, planned, rest, 2) }
+fn survey_of(field: Site, planned: [Combination], rest: Millis, saved: Saved = Map()) -> Survey {
+  with Instrument = Simulator(field, rest) { run(field.stakes, planned, saved, rest, 2) }
 }
 
 // The simulator panics if a safety rule is broken.
@@ -43,6 +43,7 @@ test "every combination is accounted for, whatever the stakes are like" (
     match entry.outcome {
       :bad_contact(stake) => expect (bad.has(stake) or is_alone) and entry.started is none
       :reading(_) => expect bad.is_empty()
+      :kept(_) => panic("nothing was saved")
       :omitted(_) =>
         expect bad.is_empty() and (is_noisy or rest < 30 or field.contact_ohms.size > 0)
     }
@@ -90,7 +91,7 @@ const patchy = Site {
 
 test "the waiting is all the time that no relay or pulse took"
     with Instrument = Simulator(patchy, 45_000) {
-  survey = run(12, plan.combinations(each(plan.Array.all), 12, 8), 45_000, 2)
+  survey = run(12, plan.combinations(each(plan.Array.all), 12, 8), Map(), 45_000, 2)
   relay_moves = Instrument.close_relay.calls.size + Instrument.open_relays.calls.size
   expect survey.finished == Instrument.now()
   expect survey.waited == survey.finished - 10 * relay_moves - 250 * Instrument.source_on.calls.size
@@ -112,9 +113,39 @@ fn waiting_in_table_order(done: Survey, field: Site, rest: Millis) -> Millis {
   }
 }
 
+fn earlier_reading(tolerance: measure.Percent) -> measure.Reading {
+  measure.Reading { micro_ohms: 7, current: :ma1, gain: :x16, cycles: 9, tolerance }
+}
+
 test "the forecast for the table's order is what that order really waits" {
   (field, rest) = (each(Site { stakes: 12 }, patchy), each(30_000, 120_000))
-  survey = survey_of(field, plan.combinations(each(plan.Array.all), 12, 8), rest)
+  planned = plan.combinations(each(plan.Array.all), 12, 8)
+  saved = Map.of(planned[..each(0, 5)], combination => (combination, earlier_reading(2)))
+  survey = survey_of(field, planned, rest, saved)
   expect survey.unordered_waiting == waiting_in_table_order(survey, field, rest)
   expect survey.waited <= survey.unordered_waiting
+}
+
+test "a saved reading is kept if it's tight enough, even if its stake is now loose" {
+  planned = plan.combinations(:wenner, 7, 1)
+  tolerance = each(1, 2, 3)
+  saved = Map.of([planned[0], planned[2]], combination => (combination, earlier_reading(tolerance)))
+  field = Site { stakes: 7, contact_ohms: Map.of_pairs([(u16(0), Soil.loose.ohms)]) }
+  outcomes = survey_of(field, planned, 30_000, saved).entries.map(entry => entry.outcome)
+  expect outcomes[1] is :reading(_) and outcomes[3] is :reading(_)
+  if tolerance <= 2 {
+    expect outcomes[0] == :kept(earlier_reading(tolerance)) and outcomes[2] == outcomes[0]
+  } else {
+    expect outcomes[0] == :bad_contact(0)
+    expect outcomes[2] is :reading(measure.Reading { tolerance: 2, cycles: 3, .. })
+  }
+}
+
+test "with every reading kept, only the contacts are tested"
+    with Instrument = Simulator(patchy, 45_000) {
+  planned = plan.combinations(:wenner, 12, 8)
+  survey = run(12, planned, Map.of(planned, one => (one, earlier_reading(2))), 45_000, 2)
+  expect survey.kept_count() == planned.size and survey.contacts[8] == :loose
+  expect Instrument.read_voltmeter never called
+  expect survey.waited == 0 and survey.unordered_waiting == 0
 }

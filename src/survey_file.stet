@@ -25,7 +25,7 @@ fn reading_row(combination: Combination, reading: Reading, spacing: F64) -> Text
 // No reason has a comma or a quote in it, so no cell needs quotes.
 fn row(entry: Entry, contacts: [Contact], spacing: F64) -> Text {
   reason = match entry.outcome {
-    :reading(reading) => return reading_row(entry.combination, reading, spacing)
+    :reading(reading) | :kept(reading) => return reading_row(entry.combination, reading, spacing)
     :bad_contact(stake) => report.blame(stake, contacts)
     :omitted(omission) => report.explain(omission)
   }
