@@ -22,7 +22,7 @@ pub type Omission =
   | backwards   // The voltage had the wrong sign.
   | unsteady    // The cycles never agreed.
 
-const agreeing_cycles = 3
+pub const agreeing_cycles = 3
 pub const max_cycles = 12
 
 // In this order a steady natural voltage cancels, and so does a steady drift in it.

@@ -1,18 +1,26 @@
 // The file that a survey is saved in, which a spreadsheet can open.
+import csv
 import ./contact { Contact }
+import ./instrument { Current, Gain }
 import ./measure { Reading }
 import ./plan { Combination }
 import ./report
-import ./survey { Entry, Survey }
+import ./survey { Entry, Saved, Survey }
 
 const heading: Str = "spacing,level,a,b,m,n,tolerance,ma,gain,cycles,ohms,ohm_m,omitted"
 
 // Six decimals hold a reading's micro-ohms exactly.
 type Number = Decimal(6)
 
-fn label(combination: Combination, spacing: F64) -> Text {
+// A combination's level and stakes, as a user counts them.
+fn numbers(combination: Combination) -> [Int; 5] {
   Combination { level, a, b, m, n } = combination
-  "{spacing},{level},{Int(a) + 1},{Int(b) + 1},{Int(m) + 1},{Int(n) + 1}"
+  [level, Int(a) + 1, Int(b) + 1, Int(m) + 1, Int(n) + 1]
+}
+
+fn label(combination: Combination, spacing: F64) -> Text {
+  [level, a, b, m, n] = numbers(combination)
+  "{spacing},{level},{a},{b},{m},{n}"
 }
 
 fn reading_row(combination: Combination, reading: Reading, spacing: F64) -> Text {
@@ -43,4 +51,125 @@ pub fn text(done: Survey, spacing: F64) -> Text {
   var file = heading + "\n"
   for entry in done.entries { file.add(row(entry, done.contacts, spacing)) }
   file
+}
+
+// The heading is line 1.
+pub data Mistake { line_number: Int, message: Text }
+
+data BadRow { message: Text }
+
+const columns = heading.count(",") + 1
+
+// A spreadsheet may have added zeros, as in 3.00.
+fn parse_whole(cell: Str) -> Int? {
+  number = try Number.read(cell)
+  if number.units % 1_000_000 == 0 { number.units / 1_000_000 } else { none }
+}
+
+fn parse_numbers(cells: [Text]) -> [Int; 5]? {
+  var parsed = [0; 5]
+  for index, cell in cells { parsed[index] = try parse_whole(cell) }
+  parsed
+}
+
+fn parse_count(cell: Str, title: Str, low: Int, high: Int) -> Int {
+  if parse_whole(cell) is some(number) and low <= number <= high { return number }
+  fail BadRow { message: "expected {title}, as a whole number from {low} to {high}" }
+}
+
+fn parse_current(cell: Str) -> Current {
+  Current.all.first_where(current => Number.read(cell) == Number.units(current.microamps * 1000))
+    else fail BadRow { message: "the instrument has no such current" }
+}
+
+fn parse_gain(cell: Str) -> Gain {
+  Gain.all.first_where(gain => parse_whole(cell) == gain.factor)
+    else fail BadRow { message: "the instrument has no such gain" }
+}
+
+fn parse_micro_ohms(cell: Str) -> Int {
+  if Number.read(cell) is some(ohms) and 0.000001 <= ohms <= 100_000 { return ohms.units }
+  fail BadRow { message: "expected ohms from 0.000001 to 100000, with at most six decimals" }
+}
+
+// Returns none for an omission.
+fn parse_reading(cells: [Text]) -> Reading? {
+  [tolerance, milliamps, gain, cycles, ohms, ..] = cells else panic("a row has every column")
+  if ohms.is_empty() { return none }
+  Reading {
+    tolerance: parse_count(tolerance, "a tolerance", 1, 100),
+    current: parse_current(milliamps),
+    gain: parse_gain(gain),
+    cycles: parse_count(cycles, "a count of cycles", measure.agreeing_cycles, measure.max_cycles),
+    micro_ohms: parse_micro_ohms(ohms),
+  }
+}
+
+// A spreadsheet writes a row that was cleared as just its commas.
+fn is_blank(cells: [Text]) -> Bool {
+  (cells.size == 1 or cells.size == columns) and cells.all(cell => cell.is_blank())
+}
+
+fn parse_row(
+  cells: [Text],
+  wanted: Map<[Int; 5], Combination>,
+  spacing: F64,
+) -> (Combination, Reading?) {
+  if cells.size != columns {
+    fail BadRow { message: "expected {columns} fields, but there are {cells.size}" }
+  }
+
+  if cells[0].to_float() != spacing {
+    fail BadRow { message: "expected the site's spacing, which is {spacing}" }
+  }
+
+  if parse_numbers(cells[1..6]) is some(given) and wanted.get(given) is some(combination) {
+    return (combination, parse_reading(cells[6..]))
+  }
+
+  fail BadRow { message: "this combination isn't in today's plan" }
+}
+
+// Moves on to the next row that isn't blank, and returns whether there's one.
+fn next_row(edit reader: csv.Reader) -> Bool {
+  while reader.next() {
+    if not is_blank(reader.row) { return true }
+  }
+
+  false
+}
+
+// Returns the file's readings. Its omissions are checked and then dropped, since they're surveyed
+// again, as if they had no row.
+pub fn parse(file: Str, planned: [Combination], spacing: F64) -> Saved {
+  var reader = csv.reader(file, ',')
+  has_rows = next_row(edit reader) catch _ { false }
+  if not has_rows or reader.row.size != columns or reader.row.join(",") != heading {
+    fail Mistake { line_number: 1, message: "expected the heading {heading}" }
+  }
+
+  skipped = reader.line - 1
+  wanted = Map.of(planned, combination => (numbers(combination), combination))
+  var saved: Saved = Map(), listed = Set<Combination>()
+  {
+    while next_row(edit reader) {
+      (combination, reading) = parse_row(reader.row, wanted, spacing)
+      if listed.has(combination) {
+        fail BadRow { message: "this combination was already given" }
+      }
+
+      listed.add(combination)
+      if reading is some(found) { saved[combination] = found }
+    }
+  } catch e {
+    fail match e {
+      BadRow(bad) => Mistake { line_number: reader.line - skipped, message: bad.message }
+      csv.ParseError(bad) => Mistake {
+        line_number: bad.line - skipped,
+        message: "{bad.kind.message()}",
+      }
+    }
+  }
+
+  saved
 }

@@ -43,3 +43,140 @@ test "each outcome has its row" {
 
     """
 }
+
+type MicroOhms = Int where 1 <= it <= 100_000_000_000
+type Cycles = Int where 3 <= it <= 12
+type Spacing = F64 where 0.01 <= it <= 1000.0
+
+test "any reading comes back just as it was saved" (
+  micro_ohms: MicroOhms,
+  current: Current,
+  gain: Gain,
+  cycles: Cycles,
+  tolerance: measure.Percent,
+  spacing: Spacing,
+) {
+  reading = Reading { micro_ohms, current, gain, cycles, tolerance }
+  planned = plan.combinations(:wenner, 5, 8)
+  done = survey_with([
+    Entry { combination: planned[0], started: none, outcome: :bad_contact(1) },
+    Entry { combination: planned[1], started: 0, outcome: :reading(reading) },
+  ])
+  expect parse(text(done, spacing), planned, spacing) == Map.of_pairs([(planned[1], reading)])
+}
+
+fn parse_five(file: Str) -> Saved { parse(file, plan.combinations(:wenner, 5, 8), 0.5) }
+
+const good_row: Str = "0.5,1,1,4,2,3,2,0.5,4,3,31.800000,99.90,"
+
+const good_reading = Reading {
+  micro_ohms: 31_800_000,
+  current: :ua500,
+  gain: :x4,
+  cycles: 3,
+  tolerance: 2,
+}
+
+// Returns a file whose line 3 is `good_row`, with one cell changed.
+fn with_cell(column: Str, cell: Str) -> Text {
+  var cells = good_row.split(',').map(one => copy one)
+  cells[heading.split(',').list().find(column) else panic("no such column")] = cell
+  "{heading}\n0.5,1,2,5,3,4,,,,,,,stake 5 is too dry\n{cells.join(",")}\n"
+}
+
+test "a file may have been through a spreadsheet" {
+  file = each(
+    "\u{feff}{heading}\r\n{good_row}\r\n",
+    "{heading}\n{good_row}",
+    "\n{heading}\n\n \n,,,,,,,,,,,,\n{good_row}\n\r\n",
+    "\"{heading.replace(",", "\",\"")}\"\n\"{good_row.replace(",", "\",\"")}\"\n",
+    "{heading}\n0.500,1.0,1.00,4.0,2.0,3.0,2.0,0.50,4.0,3.000,31.8,,\n",
+    with_cell("ohms", "31.8000000000000000000000000000"),
+    with_cell("ohms", "3.18E+01"),
+    with_cell("ohm_m", "#VALUE!"),
+    with_cell("omitted", "\"checked, and fine\""),
+  )
+  expect parse_five(file) == Map.of_pairs([(first, good_reading)])
+}
+
+test "a row with empty ohms is an omission, whatever else it has" {
+  expect parse_five(with_cell("ohms", "")).is_empty()
+  expect parse_five("{heading}\n0.5,1,1,4,2,3,0,7,x,99,,5,").is_empty()
+  expect parse_five(heading).is_empty()
+}
+
+test "the ends of each range are accepted" {
+  (column, cell) = each(
+    ("tolerance", "1"),
+    ("tolerance", "100"),
+    ("ma", "0.1"),
+    ("ma", "100"),
+    ("gain", "1"),
+    ("gain", "256"),
+    ("cycles", "12"),
+    ("ohms", "0.000001"),
+    ("ohms", "1E-06"),
+    ("ohms", "100000"),
+  )
+  expect parse_five(with_cell(column, cell)).has(first)
+}
+
+test "a cell that no survey of this line gives is refused, with its line" {
+  (column, cells, words) = each(
+    ("spacing", "|1|0.5000001|-0.5|half", "spacing"),
+    ("level", "|0|2|1.5|x", "plan"),
+    ("a", "|0|2|4|-1|65537|99999999999999999999", "plan"),
+    ("b", "5", "plan"),
+    ("m", "3", "plan"),
+    ("n", "2", "plan"),
+    ("tolerance", "|0|101|2.5|2%", "tolerance"),
+    ("ma", "|0|3|0.3|0.5001|200|-50", "current"),
+    ("gain", "|0|2|4.5|1024", "gain"),
+    ("cycles", "|2|13|3.5", "cycles"),
+    ("ohms", " |0|-1|0.0000009|100000.000001|31.8000001|1e999|NaN|inf|x", "ohms"),
+    ("omitted", "a,b", "fields"),
+    ("omitted", "\"open", "quote"),
+  )
+  for cell in cells.split('|') {
+    expect parse_five(with_cell(column, cell)) fails Mistake { line_number: 3, message }
+      and message.contains(words)
+  }
+}
+
+test "a short row is refused, and so is a repeat, even of an omission" {
+  omission = "0.5,1,1,4,2,3,,,,,,,"
+  (earlier, later) = each(
+    ("", good_row.trim_suffix(",")),
+    ("", ",,,"),
+    (good_row, good_row),
+    (good_row, omission),
+    (omission, good_row),
+    (omission, "0.5,1.0,1,4,2,3,,,,,,,"),
+  )
+  expect parse_five("{each("", "\n")}{heading}\n{earlier}\n\n{later}\n") fails Mistake {
+    line_number: 4,
+    ..,
+  }
+}
+
+test "a wrong heading is refused" {
+  file = each(
+    "",
+    "\n",
+    good_row,
+    heading + ",",
+    heading.upper_ascii(),
+    "\"{heading}\"",
+    "\"{heading}",
+    heading.replace(",", ";"),
+  )
+  expect parse_five(file) fails Mistake { line_number: 1, .. }
+}
+
+test "no cell makes the reader panic" (column: u8, cell: Text) {
+  names = heading.split(',').list()
+  _ = parse_five(with_cell(names[Int(column) % names.size], cell)) catch e {
+    expect e.line_number >= 3
+    return
+  }
+}
