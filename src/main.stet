@@ -2,6 +2,7 @@
 //
 // Reads a site file, surveys it with a simulated instrument, and prints what was found.
 import cli
+import file_changes { Snapshot }
 import io
 import system
 import ./instrument { Instrument }
@@ -25,6 +26,7 @@ data Options {
   rest: RestSeconds = 30,          // how long a stake rests between carrying current and measuring
   tolerance: measure.Percent = 2,  // how closely three cycles in a row have to agree
   save: cli.File?,                 // also write the survey to this new CSV file
+  resume: cli.File?,               // continue the survey in this CSV file, and update it
 }
 
 Options is cli.Cli {
@@ -32,7 +34,8 @@ Options is cli.Cli {
   array as "--array",
   rest as "--rest SECONDS",
   tolerance as "--tolerance PERCENT",
-  save as "--save FILE"
+  save as "--save FILE",
+  resume as "--resume FILE"
 }
 
 // A day is far more than a stake needs, and keeps the longest survey's clock from overflowing.
@@ -57,6 +60,48 @@ fn refuse_existing(file: cli.File) {
   is_taken = io.exists(file.path()) catch _ { false }
   if is_taken {
     fail BadInput { message: "{file} already exists, and --save only makes a new file" }
+  }
+}
+
+// Where a survey is written. A resumed file's snapshot is what it held before the survey.
+type Destination = nowhere | new_file(cli.File) | resumed(cli.File, Snapshot)
+
+data Start { destination: Destination, saved: survey.Saved = Map() }
+
+fn read_saved(file: cli.File, planned: [plan.Combination], spacing: F64) -> Start {
+  snapshot = file_changes.snapshot(file.path()) catch e { fail BadInput { message: "{e}" } }
+  bytes = snapshot.bytes else fail BadInput { message: "{io.error(file.path(), :missing)}" }
+
+  // Only the columns that aren't read can hold anything but ASCII.
+  saved = survey_file.parse(bytes.utf8_lossy(), planned, spacing) catch e {
+    fail BadInput { message: "{file}: line {e.line_number}: {e.message}" }
+  }
+
+  Start { destination: :resumed(file, snapshot), saved }
+}
+
+fn prepare(options: Options, planned: [plan.Combination], spacing: F64) -> Start {
+  match (options.save, options.resume) {
+    (none, none) => Start { destination: :nowhere }
+    (some(file), none) => {
+      refuse_existing(file)
+      Start { destination: :new_file(file) }
+    }
+    (none, some(file)) => read_saved(file, planned, spacing)
+    (some(new), some(resumed)) => fail BadInput {
+      message: "--save {new} and --resume {resumed} can't be used together",
+    }
+  }
+}
+
+// Each of these writes is all or nothing, and fails if something else has written the file since
+// the survey began, since that may have added readings.
+fn save(start: Start, done: survey.Survey, spacing: F64) {
+  match start.destination {
+    :nowhere => {}
+    :new_file(file) => io.save_new(file.path(), survey_file.text(done, start.saved, spacing))
+    :resumed(file, snapshot) =>
+      snapshot.replace_if_unchanged(file.path(), survey_file.text(done, start.saved, spacing))
   }
 }
 
@@ -110,7 +155,7 @@ fn main() -> u8 {
                 section_title(asked.array, given.spacing),
                 section.draw(surveyed, given.spacing),
                 report.watering(surveyed.contacts),
-                report.summary(surveyed, false),
+                report.summary(surveyed, asked.resume is not none),
               ].join("\n")
             and result
               == if surveyed.entries.any(entry => entry.outcome is :reading(_) | :kept(_)) {
@@ -125,21 +170,19 @@ fn main() -> u8 {
 
   // Nothing else stops it.
   claim if result == 2 {
-    cli.read<Options> failed _ or read_site failed _ or refuse_existing failed _
+    cli.read<Options> failed _ or read_site failed _ or prepare failed _
   }
 
-  claim if result == 3 { io.with_stdout failed _ or io.save_new failed _ }
+  claim if result == 3 { io.with_stdout failed _ or save failed _ }
 
   options = cli.read<Options>("wallsurvey") catch e { return cli.report(e) }
   field = read_site(options.site) catch e { return e.report() }
-  if options.save is some(file) {
-    refuse_existing(file) catch e { return e.report() }
-  }
-
   planned = plan.combinations(options.array, field.stakes, options.levels)
+  start = prepare(options, planned, field.spacing) catch e { return e.report() }
+
   rest = options.rest * 1000
   done = with Instrument = Simulator(field, rest) {
-    survey.run(field.stakes, planned, Map(), rest, options.tolerance)
+    survey.run(field.stakes, planned, start.saved, rest, options.tolerance)
   }
 
   printout = [
@@ -147,16 +190,11 @@ fn main() -> u8 {
     section_title(options.array, field.spacing),
     section.draw(done, field.spacing),
     report.watering(done.contacts),
-    report.summary(done, false),
+    report.summary(done, options.resume is not none),
   ].join("\n")
 
   // The file comes first, since printing to a closed pipe ends the program.
-  if options.save is some(file) {
-    io.save_new(file.path(), survey_file.text(done, field.spacing)) catch e {
-      return print_unsaved(printout, e)
-    }
-  }
-
+  save(start, done, field.spacing) catch e { return print_unsaved(printout, e) }
   io.with_stdout(add => add(printout)) catch e { return report_lost_output(e) }
 
   if done.reading_count() == 0 { return io.report(1, "wallsurvey: no reading could be taken") }

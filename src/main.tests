@@ -217,7 +217,7 @@ test "one reading is enough for exit code 0, and an empty site is refused" with 
   })
 }
 
-// The tests below save surveys.
+// The tests below save and resume surveys.
 
 const heading: Str = "spacing,level,a,b,m,n,tolerance,ma,gain,cycles,ohms,ohm_m,omitted\n"
 
@@ -292,5 +292,197 @@ test "a survey that can't be saved is still reported, and exits with 3" with sce
     expect result.exit_code == 3 and result.stdout == run_command("-", input: field).stdout
     expect result.stderr.contains("couldn't be saved: \"north.csv\"")
     expect read_file("north.csv") is none
+  })
+}
+
+test "a resume reads what was omitted, and keeps a reading whose stake has come loose"
+    with scenarios {
+  with_tool(() => {
+    _ = run_command("- --save north.csv", input: quiet(5, "stake 5 loose"))
+    expect run_command("- --resume north.csv", input: quiet(5)) == CommandResult {
+      stdout: """
+        Level     A     B     M     N     Time Current Gain Cycles      Ohms     Ohm-m
+            1     1     4     2     3     kept   50 mA    1      3     31.83     100.0
+            1     2     5     3     4  0:00:32   50 mA    1      3     31.83     100.0
+
+        Wenner section, with stakes 0.5 m apart. W marks one to water.
+
+            stake  1       5
+            depth  | | | | |
+           0.26 m    ····
+
+        Ohm-m:  ·· 110.0 ░░ 121.0 ▒▒ 133.1 ▓▓ 146.4 ██   xx omitted
+
+        No stake needs watering.
+
+        2 planned, 1 kept, 1 read, 0 omitted.
+        It took 0:00:35, of which 0:00:30 was waiting for stakes to rest.
+        In the table's order, the waiting would have been about 0:00:30.
+
+        """,
+    }
+
+    finished = heading
+      + "0.5,1,1,4,2,3,2,50,1,3,31.831040,100.0,\n"
+      + "0.5,1,2,5,3,4,2,50,1,3,31.831040,100.0,\n"
+    expect read_file("north.csv") == finished
+    expect run_command("- --resume north.csv", input: quiet(5, "stake 2 loose")) == CommandResult {
+      stdout: """
+        Level     A     B     M     N     Time Current Gain Cycles      Ohms     Ohm-m
+            1     1     4     2     3     kept   50 mA    1      3     31.83     100.0
+            1     2     5     3     4     kept   50 mA    1      3     31.83     100.0
+
+        Wenner section, with stakes 0.5 m apart. W marks one to water.
+
+            stake  1       5
+            depth  | W | | |
+           0.26 m    ····
+
+        Ohm-m:  ·· 110.0 ░░ 121.0 ▒▒ 133.1 ▓▓ 146.4 ██   xx omitted
+
+        Water these stakes:
+          stake 2: no contact, so check its clip and push it in too
+
+        2 planned, 2 kept, 0 read, 0 omitted.
+        It took 0:00:02, of which 0:00:00 was waiting for stakes to rest.
+        In the table's order, the waiting would have been about 0:00:00.
+
+        """,
+    }
+
+    expect read_file("north.csv") == finished
+  })
+}
+
+test "a looser reading is taken again, and stays in the file if it can't be" with scenarios {
+  with_tool(() => {
+    write_file(
+      "south.csv",
+      "\u{feff}{heading.trim()}\r\n0.5,1,3,6,4,5,5,20,4,7,33,103.7,\r\n"
+        + "0.5,1,1,4,2,3,5,10,4,5,40.5,127.2,\r\n\r\n0.50,1,2,5,3,4,1,20,4,4,70.1,999,",
+    )
+    field = quiet(6, "stake 1 loose")
+    expect run_command("- --resume south.csv", input: field) == CommandResult {
+      stdout: """
+        Level     A     B     M     N     Time Current Gain Cycles      Ohms     Ohm-m
+            1     1     4     2     3        -  omitted: stake 1 passed no current
+            1     2     5     3     4     kept   20 mA    4      4     70.10     220.2
+            1     3     6     4     5  0:00:32   50 mA    1      3     31.83     100.0
+
+        Wenner section, with stakes 0.5 m apart. W marks one to water.
+
+            stake  1       5
+            depth  W | | | | |
+           0.26 m    xx██··
+
+        Ohm-m:  ·· 117.1 ░░ 137.1 ▒▒ 160.6 ▓▓ 188.1 ██   xx omitted
+
+        Water these stakes:
+          stake 1: no contact, so check its clip and push it in too
+
+        3 planned, 1 kept, 1 read, 1 omitted.
+        It took 0:00:35, of which 0:00:30 was waiting for stakes to rest.
+        In the table's order, the waiting would have been about 0:00:30.
+
+        """,
+    }
+
+    expect read_file("south.csv")
+      == heading
+        + "0.5,1,1,4,2,3,5,10,4,5,40.500000,127.2,\n"
+        + "0.5,1,2,5,3,4,1,20,4,4,70.100000,220.2,\n"
+        + "0.5,1,3,6,4,5,2,50,1,3,31.831040,100.0,\n"
+    expect run_command("- --resume south.csv --tolerance 5", input: field) == CommandResult {
+      stdout: """
+        Level     A     B     M     N     Time Current Gain Cycles      Ohms     Ohm-m
+            1     1     4     2     3     kept   10 mA    4      5     40.50     127.2
+            1     2     5     3     4     kept   20 mA    4      4     70.10     220.2
+            1     3     6     4     5     kept   50 mA    1      3     31.83     100.0
+
+        Wenner section, with stakes 0.5 m apart. W marks one to water.
+
+            stake  1       5
+            depth  W | | | | |
+           0.26 m    ░░██··
+
+        Ohm-m:  ·· 117.1 ░░ 137.1 ▒▒ 160.6 ▓▓ 188.1 ██   xx omitted
+
+        Water these stakes:
+          stake 1: no contact, so check its clip and push it in too
+
+        3 planned, 3 kept, 0 read, 0 omitted.
+        It took 0:00:02, of which 0:00:00 was waiting for stakes to rest.
+        In the table's order, the waiting would have been about 0:00:00.
+
+        """,
+    }
+  })
+}
+
+test "a resume can add a level, but can't drop one" with scenarios {
+  with_tool(() => {
+    rows = [1, 2, 3, 4].map(a => "0.5,1,{a},{a + 3},{a + 1},{a + 2},2,50,1,3,31.831040,100.0,\n")
+    write_file("east.csv", heading + rows.join(""))
+    expect run_command("- --resume east.csv --rest 120", input: quiet(7)) == CommandResult {
+      stdout: """
+        Level     A     B     M     N     Time Current Gain Cycles      Ohms     Ohm-m
+            1     1     4     2     3     kept   50 mA    1      3     31.83     100.0
+            1     2     5     3     4     kept   50 mA    1      3     31.83     100.0
+            1     3     6     4     5     kept   50 mA    1      3     31.83     100.0
+            1     4     7     5     6     kept   50 mA    1      3     31.83     100.0
+            2     1     7     3     5  0:02:02   50 mA    4      3     15.92     100.0
+
+        Wenner section, with stakes 0.5 m apart. W marks one to water.
+
+            stake  1       5
+            depth  | | | | | | |
+           0.26 m    ········
+           0.52 m       ··
+
+        Ohm-m:  ·· 110.0 ░░ 121.0 ▒▒ 133.1 ▓▓ 146.4 ██   xx omitted
+
+        No stake needs watering.
+
+        5 planned, 4 kept, 1 read, 0 omitted.
+        It took 0:02:06, of which 0:02:00 was waiting for stakes to rest.
+        In the table's order, the waiting would have been about 0:02:00.
+
+        """,
+    }
+
+    before = read_file("east.csv")
+    expect run_command("- --resume east.csv --levels 1", input: quiet(7)) == CommandResult {
+      exit_code: 2,
+      stderr: "wallsurvey: east.csv: line 6: this combination isn't in today's plan\n",
+    }
+
+    expect read_file("east.csv") == before
+  })
+}
+
+test "a looser reading that stays in the file doesn't count toward exiting with 0" with scenarios {
+  with_tool(() => {
+    _ = run_command("- --save west.csv --tolerance 3", input: quiet(4))
+    before = read_file("west.csv")
+    result = run_command("- --resume west.csv", input: quiet(4, "stake 1 loose"))
+    expect result.exit_code == 1 and read_file("west.csv") == before
+    expect result.stdout.contains("\n1 planned, 0 kept, 0 read, 1 omitted.\n")
+  })
+}
+
+test "a resume is refused if its file can't be read, or with --save" with scenarios {
+  with_tool(() => {
+    write_file("north.csv", heading)
+    write_file("folder/notes", "")
+    expect is_refused(run_command("five --resume gone.csv"), "\"gone.csv\": no such file")
+    expect is_refused(run_command("five --resume folder"), "folder")
+    expect is_refused(run_command("five --resume five"), "five: line 1: expected the heading")
+    expect is_refused(run_command("five --resume -", input: heading), "--resume")
+    expect is_refused(
+      run_command("five --resume north.csv --save new.csv"),
+      "--save new.csv and --resume north.csv",
+    )
+    expect read_file("north.csv") == heading and read_file("five") == "stakes 5\n"
+    expect read_file("gone.csv") is none and read_file("new.csv") is none
   })
 }

@@ -30,10 +30,24 @@ fn reading_row(combination: Combination, reading: Reading, spacing: F64) -> Text
     + "{Number.units(micro_ohms).text()},{ohm_meters},\n"
 }
 
+// Only a tighter reading replaces a saved one.
+fn reading_to_save(entry: Entry, saved: Saved) -> Reading? {
+  earlier = saved.get(entry.combination) else return entry.reading()
+  if entry.reading() is some(today) and today.tolerance < earlier.tolerance {
+    today
+  } else {
+    earlier
+  }
+}
+
 // No reason has a comma or a quote in it, so no cell needs quotes.
-fn row(entry: Entry, contacts: [Contact], spacing: F64) -> Text {
+fn row(entry: Entry, saved: Saved, contacts: [Contact], spacing: F64) -> Text {
+  if reading_to_save(entry, saved) is some(reading) {
+    return reading_row(entry.combination, reading, spacing)
+  }
+
   reason = match entry.outcome {
-    :reading(reading) | :kept(reading) => return reading_row(entry.combination, reading, spacing)
+    :reading(_) | :kept(_) => panic("an entry with a reading has one to save")
     :bad_contact(stake) => report.blame(stake, contacts)
     :omitted(omission) => report.explain(omission)
   }
@@ -41,15 +55,15 @@ fn row(entry: Entry, contacts: [Contact], spacing: F64) -> Text {
   "{label(entry.combination, spacing)},,,,,,,{reason}\n"
 }
 
-pub fn text(done: Survey, spacing: F64) -> Text {
+pub fn text(done: Survey, saved: Saved, spacing: F64) -> Text {
   // Each result has one row, in order, and there are no other rows.
   claim result
     == heading.bytes
       + "\n"
-      + done.entries.flat_map(entry => row(entry, done.contacts, spacing).bytes)
+      + done.entries.flat_map(entry => row(entry, saved, done.contacts, spacing).bytes)
 
   var file = heading + "\n"
-  for entry in done.entries { file.add(row(entry, done.contacts, spacing)) }
+  for entry in done.entries { file.add(row(entry, saved, done.contacts, spacing)) }
   file
 }
 

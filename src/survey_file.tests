@@ -30,7 +30,7 @@ test "each outcome has its row" {
     entries.push(Entry { combination: first, started: 0, outcome: :omitted(omission) })
   }
 
-  expect text(survey_with(entries), 1.0) == """
+  expect text(survey_with(entries), Map(), 1.0) == """
     spacing,level,a,b,m,n,tolerance,ma,gain,cycles,ohms,ohm_m,omitted
     1,1,1,4,2,3,7,0.2,256,4,15.915400,100.0,
     1,1,1,4,2,3,,,,,,,stake 2 passed no current
@@ -62,7 +62,8 @@ test "any reading comes back just as it was saved" (
     Entry { combination: planned[0], started: none, outcome: :bad_contact(1) },
     Entry { combination: planned[1], started: 0, outcome: :reading(reading) },
   ])
-  expect parse(text(done, spacing), planned, spacing) == Map.of_pairs([(planned[1], reading)])
+  expect parse(text(done, Map(), spacing), planned, spacing)
+    == Map.of_pairs([(planned[1], reading)])
 }
 
 fn parse_five(file: Str) -> Saved { parse(file, plan.combinations(:wenner, 5, 8), 0.5) }
