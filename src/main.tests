@@ -1,5 +1,8 @@
 // These tests run the real main on a simulated machine.
-import server/scenarios { CommandResult, read_file, run_command, set_disk_fault, write_file }
+import server/scenarios {
+  CommandResult, check_all_or_nothing, check_concurrent, read_file, run_command, set_disk_fault,
+  write_file,
+}
 
 fn with_tool(scene: fn()) {
   scenarios.run(main, autostart: false, files: [("five", "stakes 5\n")], scene)
@@ -484,5 +487,110 @@ test "a resume is refused if its file can't be read, or with --save" with scenar
     )
     expect read_file("north.csv") == heading and read_file("five") == "stakes 5\n"
     expect read_file("gone.csv") is none and read_file("new.csv") is none
+  })
+}
+
+test "a resume that can't write leaves the old file whole, and still reports" with scenarios {
+  with_tool(() => {
+    _ = run_command("- --save north.csv", input: quiet(5, "stake 5 loose"))
+    before = read_file("north.csv")
+    set_disk_fault(:full)
+    result = run_command("five --resume north.csv")
+    expect result.exit_code == 3
+      and result.stdout.contains("\n2 planned, 1 kept, 1 read, 0 omitted.\n")
+    expect result.stderr.contains("north.csv") and read_file("north.csv") == before
+  })
+}
+
+test "a save or a resume that's interrupted leaves the old file or the new one" with scenarios {
+  command = each("five --save new.csv", "five --resume north.csv")
+  with_tool(() => {
+    write_file("north.csv", heading + "0.5,1,1,4,2,3,2,50,1,3,31.831040,100.0,\n")
+    check_all_or_nothing(command)
+  })
+}
+
+// Each run can only read the combination that the other can't.
+test "two resumes at once don't lose each other's readings" with scenarios {
+  with_tool(() => {
+    write_file("north.csv", heading)
+    write_file("left", quiet(5, "stake 5 loose"))
+    write_file("right", quiet(5, "stake 1 loose"))
+    check_concurrent("left --resume north.csv", "right --resume north.csv", busy: ["changed"])
+  })
+}
+
+test "of two saves at once, the later doesn't replace the earlier" with scenarios {
+  with_tool(() => {
+    write_file("four", "stakes 4")
+    check_concurrent("five --save new.csv", "four --save new.csv", busy: ["couldn't be saved"])
+  })
+}
+
+// Gives each row's cells, without the heading.
+fn saved_rows(path: Str) -> List<List<Text>> {
+  file = read_file(path) else panic("{path} is missing")
+  file.lines()[1..].map(line => line.split(',').map(cell => copy cell))
+}
+
+type Tolerance = Int where 1 <= it <= 4
+
+data Day {
+  tolerance: Tolerance,
+  loose_stake: u8?,
+  seed: u8,
+  is_noisy: Bool,
+  adds_stake: Bool,
+  adds_level: Bool,
+  deleted_row: u8?,
+}
+
+test "no series of resumes loses a reading, or reports one that's too loose" (
+  array: plan.Array,
+  days: [Day; 4],
+) with scenarios {
+  with_tool(() => {
+    var stakes = 6, levels = 1, before = List<List<Text>>()
+    for number, day in days {
+      if day.adds_stake { stakes += 1 }
+      if day.adds_level { levels += 1 }
+      if day.deleted_row is some(row) and not before.is_empty() {
+        _ = before.remove(Int(row) % before.size)
+        write_file("line.csv", heading + before.reversed().map(cells => cells.join(",")).join("\n"))
+      }
+
+      var field = "stakes {stakes}\nsoil 5\nseed {day.seed}\n"
+      if day.is_noisy { field.add("noise 3000\n") }
+      if day.loose_stake is some(stake) { field.add("stake {Int(stake) % stakes + 1} loose\n") }
+      action = if number == 0 { "--save" } else { "--resume" }
+      result = run_command(
+        "- {action} line.csv --array {array.name} --levels {levels} --tolerance {day.tolerance} --rest 0",
+        input: field,
+      )
+
+      (printed, after) = (printed_rows(result.stdout), saved_rows("line.csv"))
+      wanted = positions(array, stakes, levels)
+      expect printed.map(row => (row.level, row.stakes)) == wanted
+      expect after.map(cells => (whole(cells[1]), cells[2..6].map(cell => whole(cell)))) == wanted
+      expect result.exit_code == if printed.any(row => row.ohm_meters is not none) { 0 } else { 1 }
+      for index, cells in after {
+        earlier =
+          before.first_where(old_cells => old_cells[..6] == cells[..6] and old_cells[10] != "")
+        is_kept = result.stdout.lines()[index + 1].contains(" kept ")
+        expect is_kept == (earlier is some(old_cells) and whole(old_cells[6]) <= day.tolerance)
+        if printed[index].ohm_meters is some(value) {
+          expect cells[11].to_float() == value
+          expect if is_kept { cells == earlier } else { whole(cells[6]) == day.tolerance }
+        } else {
+          expect if earlier is none {
+            cells[10] == "" and cells[12] != ""
+          } else {
+            cells == earlier
+          }
+        }
+      }
+
+      before = after
+    }
   })
 }

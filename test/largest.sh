@@ -1,5 +1,6 @@
 #!/bin/sh
 # Surveys the longest line that the box can address, and checks the printed table from outside.
+# Then it waters the line, and resumes.
 set -eu
 
 cat > site <<'END'
@@ -23,3 +24,16 @@ cmp expected listed
 
 test "$(grep '^  stake [0-9]*:' out | cut -d: -f1 | tr -d ' \n')" = stake7stake40000stake65536
 grep -q 'of which 0:00:[0-9]* was waiting' out
+
+"$PROGRAM" site --save line.csv | cmp - out
+awk -F, 'NR > 1 { print $2, $3, $4, $5, $6, $11 == "" ? "omitted" : "read" }' line.csv | cmp - expected
+
+# The rows come back in reverse, and those that had readings don't change.
+cp line.csv before.csv
+awk '{ rows[NR] = $0 } END { print rows[1]; for (n = NR; n > 1; n--) print rows[n] }' before.csv > line.csv
+grep -v '^stake ' site > watered
+"$PROGRAM" watered --resume line.csv > out
+grep -q '^524180 planned, 524140 kept, 40 read, 0 omitted' out
+paste -d, before.csv line.csv | awk -F, '
+  $24 == "" { exit 1 }
+  { for (n = 1; n <= ($11 == "" ? 6 : 13); n++) if ($n "" != $(n + 13) "") exit 1 }'

@@ -31,3 +31,27 @@ expect_text out usage
 # Output that can't be written mustn't pass for a finished survey.
 expect_exit 3 sh -c '"$PROGRAM" site >&-'
 expect_text err 'the output is incomplete'
+
+# The file is saved even if the report can't be written.
+expect_exit 3 sh -c '"$PROGRAM" site --save closed.csv >&-'
+test "$(wc -l < closed.csv)" = 3
+
+# Runs the program into a pipe that closes early, and checks its exit code. The report has to be
+# more than the pipe holds, which can be a megabyte.
+expect_exit_when_cut_off() {
+  expected_code=$1
+  shift
+  { code=0; "$PROGRAM" "$@" 2> err || code=$?; echo "$code" > code; } | head -n 1 > out
+  expect_text out Level
+  test "$(cat code)" = "$expected_code" || { echo "$*: exit code $(cat code)"; exit 1; }
+}
+
+echo 'stakes 10000' > long
+expect_exit_when_cut_off 141 long --levels 4 --save long.csv
+test "$(wc -l < long.csv)" = 39971
+expect_exit_when_cut_off 141 long --levels 5 --resume long.csv
+test "$(wc -l < long.csv)" = 49956
+
+# A closed pipe mustn't hide that the file wasn't saved.
+expect_exit_when_cut_off 3 long --save nowhere/long.csv
+expect_text err "couldn't be saved"
