@@ -18,6 +18,9 @@ import ./survey_file
 // survey.run proves the safety rules, so nothing else may reach the instrument.
 claim never uses Instrument except [survey.run]
 
+// Nothing else changes a file.
+claim never uses files except [files.read, save]
+
 // Surveys a simulated row of stakes for buried walls.
 data Options {
   site: cli.FileOrDash,            // the stakes and the ground under them, or - for standard input
@@ -81,6 +84,18 @@ fn read_saved(file: cli.File, planned: [plan.Combination], spacing: F64) -> Star
 }
 
 fn prepare(options: Options, planned: [plan.Combination], spacing: F64) -> Start {
+  claim if options.save is none and options.resume is none {
+    succeeds and result.destination is :nowhere
+  }
+
+  claim if succeeds and options.resume is none { result.saved.is_empty() }
+  claim if succeeds and options.save is not none { result.destination is :new_file(_) }
+  claim if succeeds and options.resume is not none {
+    result.destination is :resumed(_, _) and any survey_file.parse(_, its_plan, _) returned saved {
+      its_plan == planned and identical(result.saved, saved)
+    }
+  }
+
   match (options.save, options.resume) {
     (none, none) => Start { destination: :nowhere }
     (some(file), none) => {
@@ -97,6 +112,19 @@ fn prepare(options: Options, planned: [plan.Combination], spacing: F64) -> Start
 // Each of these writes is all or nothing, and fails if something else has written the file since
 // the survey began, since that may have added readings.
 fn save(start: Start, done: survey.Survey, spacing: F64) {
+  claim never uses files except [io.save_new, Snapshot.replace_if_unchanged]
+  claim if succeeds {
+    match start.destination {
+      :nowhere => io.save_new never called and Snapshot.replace_if_unchanged never called
+      :new_file(_) => any io.save_new(_, written, _) returned _ {
+        written == survey_file.text(done, start.saved, spacing)
+      }
+      :resumed(_, _) => any Snapshot.replace_if_unchanged(_, _, written, _) returned _ {
+        written == survey_file.text(done, start.saved, spacing)
+      }
+    }
+  }
+
   match start.destination {
     :nowhere => {}
     :new_file(file) => io.save_new(file.path(), survey_file.text(done, start.saved, spacing))
@@ -167,6 +195,30 @@ fn main() -> u8 {
       }
     }
   }
+
+  // The survey and the file start from the same saved readings, which were read for this plan.
+  claim before survey.run(_, planned, saved, _, _) {
+    any prepare(_, its_plan, _) returned start {
+      its_plan == planned and identical(saved, start.saved)
+    }
+  }
+
+  claim before save(start, done, spacing) {
+    any prepare(_, _, its_spacing) returned prepared {
+      identical(start, prepared) and identical(spacing, its_spacing)
+    }
+      and any survey.run returned surveyed { done == surveyed }
+      and any read_site returned given { identical(spacing, given.spacing) }
+  }
+
+  // A refusal comes before anything is surveyed, saved or reported.
+  claim if result == 2 {
+    survey.run never called and save never called and io.with_stdout never called
+  }
+
+  // The file is saved before the report is tried. If it can't be, the exit code is 3.
+  claim before io.with_stdout(_) { save returned _ }
+  claim if save failed _ { result == 3 }
 
   // Nothing else stops it.
   claim if result == 2 {

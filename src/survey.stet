@@ -34,7 +34,9 @@ pub data Survey {
 }
 
 // This includes the readings that were kept.
-pub fn Survey.reading_count(self) -> Int { @entries.count(entry => entry.reading() is not none) }
+pub fn Survey.reading_count(self) -> Int {
+  @entries.count(entry => entry.outcome is :reading(_) | :kept(_))
+}
 
 pub fn Survey.kept_count(self) -> Int { @entries.count(entry => entry.outcome is :kept(_)) }
 
@@ -61,6 +63,7 @@ fn loop_ohms(contacts: [Contact], combination: Combination) -> Int {
 fn read_connected(combination: Combination, ohms: Int, tolerance: measure.Percent) -> Entry {
   claim Instrument.close_relay never called and Instrument.open_relays never called
   claim result.combination == combination and result.started is not none
+  claim meets(result, tolerance)
   claim match result.outcome {
     :reading(reading) => measure.take_reading returned reading
     :omitted(reason) => measure.take_reading failed reason
@@ -197,6 +200,10 @@ pub fn run(
     }
 
     invariant every entry in entries { entry.started is none and is_explained(entry, contacts) }
+    invariant every entry in entries {
+      meets(entry, tolerance) and is_kept_if_settled(entry, saved, tolerance)
+    }
+
     invariant usable == planned[..at].filter(one => is_due(one, saved, tolerance, contacts))
 
     if saved.get(combination) is some(reading) and reading.tolerance <= tolerance {
@@ -217,7 +224,7 @@ pub fn run(
 
   order = schedule.arrange(usable, forecast)
 
-  prove every one in order { are_all_usable(contacts, one) }
+  prove every one in order { is_due(one, saved, tolerance, contacts) }
   var waited = 0
   for at, combination in order {
     invariant driver.knows_every_rest() and rig.is_source_off() and rig.are_relays_open()
@@ -226,6 +233,10 @@ pub fn run(
     }
 
     invariant every entry in entries { is_explained(entry, contacts) }
+    invariant every entry in entries {
+      meets(entry, tolerance) and is_kept_if_settled(entry, saved, tolerance)
+    }
+
     invariant every entry in entries { entry.started is none or was_read(entry) }
 
     waited += driver.connect(combination)

@@ -30,8 +30,20 @@ fn reading_row(combination: Combination, reading: Reading, spacing: F64) -> Text
     + "{Number.units(micro_ohms).text()},{ohm_meters},\n"
 }
 
-// Only a tighter reading replaces a saved one.
 fn reading_to_save(entry: Entry, saved: Saved) -> Reading? {
+  // A saved reading is never lost or altered, unless today's is tighter and replaces it.
+  claim if saved.get(entry.combination) is some(earlier) {
+    result is some(now)
+      and (now == earlier or (now.tolerance < earlier.tolerance and now == entry.reading()))
+  }
+
+  // Nor is today's work lost, and no reading is made up.
+  claim if entry.outcome is :reading(today) {
+    result == today or (result is some(now) and now.tolerance <= today.tolerance)
+  }
+
+  claim if not saved.has(entry.combination) { result == entry.reading() }
+
   earlier = saved.get(entry.combination) else return entry.reading()
   if entry.reading() is some(today) and today.tolerance < earlier.tolerance {
     today
@@ -42,6 +54,11 @@ fn reading_to_save(entry: Entry, saved: Saved) -> Reading? {
 
 // No reason has a comma or a quote in it, so no cell needs quotes.
 fn row(entry: Entry, saved: Saved, contacts: [Contact], spacing: F64) -> Text {
+  claim result.starts_with(label(entry.combination, spacing)) and result.ends_with("\n")
+  claim if reading_to_save(entry, saved) is some(reading) {
+    result == reading_row(entry.combination, reading, spacing)
+  }
+
   if reading_to_save(entry, saved) is some(reading) {
     return reading_row(entry.combination, reading, spacing)
   }
@@ -156,6 +173,12 @@ fn next_row(edit reader: csv.Reader) -> Bool {
 // Returns the file's readings. Its omissions are checked and then dropped, since they're surveyed
 // again, as if they had no row.
 pub fn parse(file: Str, planned: [Combination], spacing: F64) -> Saved {
+  // Only planned combinations get a row when the file is written again, so any other reading would
+  // be lost.
+  claim if succeeds {
+    every combination, _ in result { planned.has(combination) }
+  }
+
   var reader = csv.reader(file, ',')
   has_rows = next_row(edit reader) catch _ { false }
   if not has_rows or reader.row.size != columns or reader.row.join(",") != heading {
