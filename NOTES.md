@@ -25,7 +25,7 @@
   `soil 20`, `contact 20000` and `--array schlumberger --rest 0`, a reading is 4% off at a tolerance of 2%.
 - A survey takes every position of one standard array (Wenner, Schlumberger or dipole-dipole) down to a
   chosen level.
-- The plan has no cap. It takes about 220 bytes a combination, so every level of 65,536 stakes would
+- The plan has no cap. It takes about 250 bytes a combination, so every level of 65,536 stakes would
   need over 100 GB.
 - The order comes from a search for little waiting, and needn't be the best one. That matters with long
   rests: at `--rest 3600`, 64 stakes wait 3:48 hours and 128 wait 7:13.

@@ -52,9 +52,60 @@ The last line assumes that every reading takes just three cycles, so it's too hi
 | `--levels N` | 8 | how many depths to measure, as far as the line allows |
 | `--rest SECONDS` | 30 | how long a stake rests between carrying current and measuring, up to a day |
 | `--tolerance PERCENT` | 2 | how closely three cycles have to agree, as a whole number from 1 to 100 |
+| `--save FILE` | | also writes the survey to a new CSV file |
+| `--resume FILE` | | continues the survey in that file, and updates it |
 
-It exits with 0 if there's at least one reading, 1 if there's none, 2 for a wrong option or site, and 3
-if the report couldn't be written. A reader that closes its pipe early, as `head` does, ends it with 141.
+It exits with 0 if there's at least one reading, new or kept, 1 if there's none, 2 for a wrong option,
+site or saved file, and 3 if the report or the file couldn't be written. Otherwise a reader that closes
+its pipe early, as `head` does, ends it with 141. The file is saved even if the report is lost, and the
+report is printed even if the file can't be saved.
+
+## Survey, water and resume
+
+Save the survey. The file has a row for each planned combination, and mustn't exist yet.
+
+    tmp/main sites/courtyard.site --array schlumberger --save tmp/courtyard.csv
+
+```text
+spacing,level,a,b,m,n,tolerance,ma,gain,cycles,ohms,ohm_m,omitted
+0.5,1,1,4,2,3,2,50,1,3,47.813120,150.2,
+…
+0.5,1,26,29,27,28,,,,,,,stake 29 passed no current
+…
+```
+
+Water the stakes that the report lists, which in the simulation means dropping their lines from the site.
+Then resume with the same array, and at least as many levels.
+
+    grep -v '^stake ' sites/courtyard.site > tmp/watered.site
+    tmp/main tmp/watered.site --array schlumberger --resume tmp/courtyard.csv
+
+```text
+Level     A     B     M     N     Time Current Gain Cycles      Ohms     Ohm-m
+    1     1     4     2     3     kept   50 mA    1      3     47.81     150.2
+    …
+    1    26    29    27    28  0:01:55   50 mA    1      3     47.86     150.4
+    …
+
+No stake needs watering.
+
+176 planned, 162 kept, 14 read, 0 omitted.
+It took 0:01:59, of which 0:00:58 was waiting for stakes to rest.
+In the table's order, the waiting would have been about 0:04:16.
+```
+
+Every contact is tested afresh. A saved reading is kept if its tolerance is today's or tighter, and the
+rest of today's plan is surveyed. So you can add levels, add stakes at the far end, tighten the tolerance
+or delete a doubtful row. If a looser reading can't be replaced, the report shows today's omission, and
+the file still has the reading. The times cover only this run.
+
+**Another line's file with the same layout can't be told apart.** The file doesn't say where it was
+taken, so that line's readings would be kept as this one's. Name each file for its line.
+
+The file may go through a spreadsheet, which can reorder its rows and add or drop trailing zeros. `ohm_m`
+is worked out again, and a row with empty `ohms` is an omission. The file is refused, with the line at
+fault, if it has the wrong heading, or a row with the wrong number of fields, another spacing, a
+combination that's repeated or isn't in today's plan, or a reading that no survey gives.
 
 ## Site files
 
@@ -95,8 +146,11 @@ what it gives says nothing of one that panics or runs out of memory.
 Proved of the command line:
 - The survey has the array, levels, rest and tolerance in the options, and the site's stakes. The
   simulator gets that site and that rest.
-- Unless it shows its help, refuses the options or the site, or can't write, its standard output is
-  that one survey's report and nothing else. It then exits with 0 exactly when there's a reading.
+- Unless it shows its help, refuses the options, the site or the file, or can't write, its standard
+  output is that one survey's report and nothing else. It then exits with 0 exactly when there's a
+  reading, new or kept.
+- A refusal comes before any surveying or saving. The file is saved before the report is printed, and if
+  that fails the exit is 3. That the report is then still printed is only tested.
 - The table and the section are given the site's spacing. The Ohm-m and depths that they work out from
   it are only tested.
 - These start from the options and the site as they were read. Reading them, and their defaults, are
@@ -108,10 +162,13 @@ Proved of the results:
 - Each planned combination is in the results exactly once, as a reading or an omission with a reason.
 - The table has one row for each result, in order, and no others. A row begins with its level and its
   stakes, and an omission's ends with its reason. The other columns are only tested.
-- A combination is left untried exactly when one of its stakes was found loose or too dry, and it names
-  such a stake. Any other has the outcome of its own try, which was made with just its four stakes
-  connected, each to its own bus. Why a try failed is only tested.
-- A reading is the mean of its own last three cycles, which agreed within the tolerance. In each, the
+- A saved reading is kept, unchanged, exactly when its combination is planned and its tolerance is
+  today's or tighter, and it isn't measured again. No reading in the results has a looser tolerance. For
+  a kept one, that takes the file's word for it.
+- Of the rest, a combination is left untried exactly when one of its stakes was found loose or too dry,
+  and it names such a stake. Any other has the outcome of its own try, which was made with just its four
+  stakes connected, each to its own bus. Why a try failed is only tested.
+- A new reading is the mean of its own last three cycles, which agreed within the tolerance. In each, the
   pulses were forward, reversed, reversed and forward, at the reading's current and gain, with the
   current held and the voltage in range. That it stops as soon as three agree is only tested.
 - A cycle's resistance is what Ohm's law makes of the meter's answers. At a steady current, a natural
@@ -122,9 +179,21 @@ Proved of the results:
   order. That the survey follows the picked order, and that forecasts come true on a quiet site, are
   only tested.
 
+Proved of the saved file:
+- It has the heading, then one row for each result, in order, and nothing else.
+- Each reading that was read from the old file is of a planned combination. That combination's new row
+  is written from the same reading, unless today's is tighter and replaces it. A new reading is written
+  too, unless a saved one is at least as tight.
+- Reading the old file, what it's refused for, and how a row spells its cells are only tested. So is
+  that a saved reading reads back unchanged.
+- Files are only changed by two library calls, which write all or nothing. That a full disk, a kill, a
+  power cut or a second run at the same time loses no saved reading is only tested. On a disk with no
+  journal, such as FAT or exFAT, a power cut during the write can still lose the file.
+
 Only tested: finding dry stakes, picking current and gain, the readings' accuracy, the simulator and its
 ground model (against published depths and closed formulas), site files, the picture, the watering list
 and the summary's counts and times. So is how good the order is: it's the best possible on the short
 lines where every order was tried, and has no such promise on longer ones.
 
 A line of 65,536 stakes has about 524,000 readings on 8 levels, and takes about 2 seconds and 150 MB.
+Resuming it takes about 2 seconds and 220 MB.
