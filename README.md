@@ -185,7 +185,7 @@ Proved of the saved file:
   is written from the same reading, unless today's is tighter and replaces it. A new reading is written
   too, unless a saved one is at least as tight.
 - Reading the old file, what it's refused for, and how a row spells its cells are only tested. So is
-  that a saved reading reads back unchanged.
+  that a saved reading reads back unchanged, and that the file is the one that the command line names.
 - Files are only changed by two library calls, which write all or nothing. That a full disk, a kill, a
   power cut or a second run at the same time loses no saved reading is only tested. On a disk with no
   journal, such as FAT or exFAT, a power cut during the write can still lose the file.
