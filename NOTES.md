@@ -1,8 +1,10 @@
 # Notes
 
 ## Open questions
-- Should a saved `ohms` with a seventh decimal that isn't 0 be accepted? It's refused, since no survey
-  gives one, and rounding it to the file's six decimals would alter a saved reading.
+- Should shortening a line ever delete readings? Its ticket says that the next resume doesn't meet a
+  passed-over row again, but rule 7 says that no saved reading is lost, and a mistyped `stakes` would
+  erase them for good. So only omissions are dropped. A passed-over reading stays in the file, and each
+  resume counts it again until it's deleted by hand.
 
 ## Rules that must always hold
 1. No stake is connected to the current source and the voltmeter together.
@@ -17,6 +19,8 @@
 6. When the survey ends, the current is off and every relay is open.
 7. A saved reading is never lost or altered, unless a tighter reading of the same combination replaces
    it. A failed or interrupted write leaves the old file whole.
+8. Rows that a resume passes over have no effect on what's measured, or on the table, the section or the
+   watering list.
 
 ## Other rules
 - A stake rests for 30 seconds unless `--rest` says otherwise, and a contact test counts as carrying
@@ -59,9 +63,16 @@
 - A resume tests every contact afresh. It keeps each saved reading whose tolerance is today's or
   tighter, even if its stake is now unusable, and surveys the rest of today's plan. A looser reading
   that can't be replaced stays in the file, and doesn't count toward exiting with 0.
+- A resume passes over a row that uses a stake beyond today's last, if today's array and `--levels` would
+  plan it on a line of 65,536 stakes. It's checked like any other row. The report counts such rows if
+  there are any, and they don't affect the exit code.
+- A passed-over omission is dropped from the file. A passed-over reading is written after today's rows,
+  by level and position, and is an ordinary saved reading again once the line reaches it.
 - The file is written before the report, and each is tried whether or not the other can be written.
 - If FILE is made or changed by something else during a survey, it's left as it is. That counts as a
   file that can't be written, so the report is printed and the exit is 3.
 - In a saved file, cells may be quoted and numbers may have an exponent, as in `1E-06`. A row of 13 empty
   cells is a blank line. The `omitted` column is never read, and nor are an omission's other results.
+- A saved `ohms` with a seventh decimal that isn't 0 is refused, since no survey gives one, and rounding
+  it would alter a saved reading.
 - A refusal's line number counts from the heading, even if blank lines come before it.
