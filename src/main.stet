@@ -71,19 +71,25 @@ type Destination = nowhere | new_file(cli.File) | resumed(cli.File, Snapshot)
 
 data Start { destination: Destination, saved: survey.Saved = Map() }
 
-fn read_saved(file: cli.File, planned: [plan.Combination], spacing: F64) -> Start {
+fn read_saved(file: cli.File, options: Options, stakes: plan.StakeCount, spacing: F64) -> Start {
   snapshot = file_changes.snapshot(file.path()) catch e { fail BadInput { message: "{e}" } }
   bytes = snapshot.bytes else fail BadInput { message: "{io.error(file.path(), :missing)}" }
 
   // Only the columns that aren't read can hold anything but ASCII.
-  saved = survey_file.parse(bytes.utf8_lossy(), planned, spacing) catch e {
+  saved = survey_file.parse(
+    bytes.utf8_lossy(),
+    options.array,
+    stakes,
+    options.levels,
+    spacing,
+  ) catch e {
     fail BadInput { message: "{file}: line {e.line_number}: {e.message}" }
   }
 
   Start { destination: :resumed(file, snapshot), saved }
 }
 
-fn prepare(options: Options, planned: [plan.Combination], spacing: F64) -> Start {
+fn prepare(options: Options, stakes: plan.StakeCount, spacing: F64) -> Start {
   claim if options.save is none and options.resume is none {
     succeeds and result.destination is :nowhere
   }
@@ -91,9 +97,13 @@ fn prepare(options: Options, planned: [plan.Combination], spacing: F64) -> Start
   claim if succeeds and options.resume is none { result.saved.is_empty() }
   claim if succeeds and options.save is not none { result.destination is :new_file(_) }
   claim if succeeds and options.resume is not none {
-    result.destination is :resumed(_, _) and any survey_file.parse(_, its_plan, _) returned saved {
-      its_plan == planned and identical(result.saved, saved)
-    }
+    result.destination is :resumed(_, _)
+      and any survey_file.parse(_, array, its_stakes, levels, _) returned saved {
+        array == options.array
+          and its_stakes == stakes
+          and levels == options.levels
+          and identical(result.saved, saved)
+      }
   }
 
   match (options.save, options.resume) {
@@ -102,7 +112,7 @@ fn prepare(options: Options, planned: [plan.Combination], spacing: F64) -> Start
       refuse_existing(file)
       Start { destination: :new_file(file) }
     }
-    (none, some(file)) => read_saved(file, planned, spacing)
+    (none, some(file)) => read_saved(file, options, stakes, spacing)
     (some(new), some(resumed)) => fail BadInput {
       message: "--save {new} and --resume {resumed} can't be used together",
     }
@@ -198,8 +208,9 @@ fn main() -> u8 {
 
   // The survey and the file start from the same saved readings, which were read for this plan.
   claim before survey.run(_, planned, saved, _, _) {
-    any prepare(_, its_plan, _) returned start {
-      its_plan == planned and identical(saved, start.saved)
+    any prepare(asked, stakes, _) returned start {
+      planned == plan.combinations(asked.array, stakes, asked.levels)
+        and identical(saved, start.saved)
     }
   }
 
@@ -230,7 +241,7 @@ fn main() -> u8 {
   options = cli.read<Options>("wallsurvey") catch e { return cli.report(e) }
   field = read_site(options.site) catch e { return e.report() }
   planned = plan.combinations(options.array, field.stakes, options.levels)
-  start = prepare(options, planned, field.spacing) catch e { return e.report() }
+  start = prepare(options, field.stakes, field.spacing) catch e { return e.report() }
 
   rest = options.rest * 1000
   done = with Instrument = Simulator(field, rest) {

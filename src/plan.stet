@@ -4,7 +4,8 @@ import math { tau }
 // The relay box has 16-bit addresses. Stakes count from 0 here, and from 1 wherever a user sees
 // them.
 pub type Stake = u16
-pub type StakeCount = Int where 4 <= it <= 65_536
+const max_stakes = 65_536
+pub type StakeCount = Int where 4 <= it <= max_stakes
 
 // Each level reaches deeper than the one before it.
 pub type Level = Int where it >= 1
@@ -105,6 +106,20 @@ pub fn combinations(array: Array, stakes: StakeCount, levels: Level) -> List<Com
   }
 
   planned
+}
+
+// Returns what the longest line's plan has on this level, with `left` as its leftmost stake. That
+// plan can be far too large to list.
+pub fn position(array: Array, levels: Level, level: Int, left: Int) -> Combination? {
+  claim every combination: Combination {
+    is_there = combination.level == level and left_end(combination) == left
+    (result == combination) == (is_there and is_wanted(combination, array, 65_536, levels))
+  }
+
+  if level < 1 or level > min(levels, max_stakes) { return none }
+  Offsets { a, b, m, n } = array.offsets(level)
+  if left < 0 or left >= max_stakes - max(b, n) { return none }
+  Combination { level, a: u16(left + a), b: u16(left + b), m: u16(left + m), n: u16(left + n) }
 }
 
 // In uniform ground, this is proportional to the part of the voltage that comes from below `depth`.

@@ -32,6 +32,26 @@ test "the longest line reaches its last stake" {
   expect combinations(each(Array.all), 65_536, 1).last()?.rightmost() == 65_535
 }
 
+test "a position is found just where the longest line's plan has one" {
+  array = each(Array.all)
+  found = [-1, 0, 1, 2, 3].flat_map(
+    level => List
+      .filled_by(65_540, at => at - 2)
+      .filter_map(left => position(array, 2, level, left))
+  )
+  expect found == combinations(array, 65_536, 2)
+}
+
+test "the deepest position spans the longest line" {
+  (array, deepest) =
+    each((Array.wenner, 21_845), (Array.schlumberger, 32_767), (Array.dipole, 65_533))
+  huge = Int.max_value()
+  expect position(array, huge, deepest, 0)?.rightmost() == 65_535
+  for (level, left) in [(deepest, 1), (deepest + 1, 0), (huge, 0), (1, huge)] {
+    expect position(array, huge, level, left) is none
+  }
+}
+
 test "levels that don't fit are left out" {
   expect combinations(each(Array.all), 4, Int.max_value()).size == 1
 }

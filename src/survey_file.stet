@@ -3,7 +3,7 @@ import csv
 import ./contact { Contact }
 import ./instrument { Current, Gain }
 import ./measure { Reading }
-import ./plan { Combination }
+import ./plan { Array, Combination, Level, StakeCount }
 import ./report
 import ./survey { Entry, Saved, Survey }
 
@@ -141,9 +141,18 @@ fn is_blank(cells: [Text]) -> Bool {
   (cells.size == 1 or cells.size == columns) and cells.all(cell => cell.is_blank())
 }
 
+// Returns the combination that a row names, if it would be planned on the longest line.
+fn find_combination(given: [Int; 5], array: Array, levels: Level) -> Combination? {
+  [level, a, b, _, _] = given
+  combination = try plan.position(array, levels, level, min(a, b) - 1)
+  if numbers(combination) == given { combination } else { none }
+}
+
 fn parse_row(
   cells: [Text],
-  wanted: Map<[Int; 5], Combination>,
+  array: Array,
+  stakes: StakeCount,
+  levels: Level,
   spacing: F64,
 ) -> (Combination, Reading?) {
   if cells.size != columns {
@@ -154,7 +163,9 @@ fn parse_row(
     fail BadRow { message: "expected the site's spacing, which is {spacing}" }
   }
 
-  if parse_numbers(cells[1..6]) is some(given) and wanted.get(given) is some(combination) {
+  if parse_numbers(cells[1..6]) is some(given)
+      and find_combination(given, array, levels) is some(combination)
+      and combination.rightmost() < stakes {
     return (combination, parse_reading(cells[6..]))
   }
 
@@ -172,11 +183,11 @@ fn next_row(edit reader: csv.Reader) -> Bool {
 
 // Returns the file's readings. Its omissions are checked and then dropped, since they're surveyed
 // again, as if they had no row.
-pub fn parse(file: Str, planned: [Combination], spacing: F64) -> Saved {
+pub fn parse(file: Str, array: Array, stakes: StakeCount, levels: Level, spacing: F64) -> Saved {
   // Only planned combinations get a row when the file is written again, so any other reading would
   // be lost.
   claim if succeeds {
-    every combination, _ in result { planned.has(combination) }
+    every combination, _ in result { plan.combinations(array, stakes, levels).has(combination) }
   }
 
   var reader = csv.reader(file, ',')
@@ -186,11 +197,10 @@ pub fn parse(file: Str, planned: [Combination], spacing: F64) -> Saved {
   }
 
   skipped = reader.line - 1
-  wanted = Map.of(planned, combination => (numbers(combination), combination))
   var saved: Saved = Map(), listed = Set<Combination>()
   {
     while next_row(edit reader) {
-      (combination, reading) = parse_row(reader.row, wanted, spacing)
+      (combination, reading) = parse_row(reader.row, array, stakes, levels, spacing)
       if listed.has(combination) {
         fail BadRow { message: "this combination was already given" }
       }

@@ -62,11 +62,11 @@ test "any reading comes back just as it was saved" (
     Entry { combination: planned[0], started: none, outcome: :bad_contact(1) },
     Entry { combination: planned[1], started: 0, outcome: :reading(reading) },
   ])
-  expect parse(text(done, Map(), spacing), planned, spacing)
+  expect parse(text(done, Map(), spacing), :wenner, 5, 8, spacing)
     == Map.of_pairs([(planned[1], reading)])
 }
 
-fn parse_five(file: Str) -> Saved { parse(file, plan.combinations(:wenner, 5, 8), 0.5) }
+fn parse_five(file: Str) -> Saved { parse(file, :wenner, 5, 8, 0.5) }
 
 const good_row: Str = "0.5,1,1,4,2,3,2,0.5,4,3,31.800000,99.90,"
 
