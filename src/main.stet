@@ -69,14 +69,14 @@ fn refuse_existing(file: cli.File) {
 // Where a survey is written. A resumed file's snapshot is what it held before the survey.
 type Destination = nowhere | new_file(cli.File) | resumed(cli.File, Snapshot)
 
-data Start { destination: Destination, saved: survey.Saved = Map() }
+data Start { destination: Destination, earlier: survey_file.Contents = survey_file.Contents {} }
 
 fn read_saved(file: cli.File, options: Options, stakes: plan.StakeCount, spacing: F64) -> Start {
   snapshot = file_changes.snapshot(file.path()) catch e { fail BadInput { message: "{e}" } }
   bytes = snapshot.bytes else fail BadInput { message: "{io.error(file.path(), :missing)}" }
 
   // Only the columns that aren't read can hold anything but ASCII.
-  saved = survey_file.parse(
+  earlier = survey_file.parse(
     bytes.utf8_lossy(),
     options.array,
     stakes,
@@ -86,7 +86,7 @@ fn read_saved(file: cli.File, options: Options, stakes: plan.StakeCount, spacing
     fail BadInput { message: "{file}: line {e.line_number}: {e.message}" }
   }
 
-  Start { destination: :resumed(file, snapshot), saved }
+  Start { destination: :resumed(file, snapshot), earlier }
 }
 
 fn prepare(options: Options, stakes: plan.StakeCount, spacing: F64) -> Start {
@@ -94,15 +94,15 @@ fn prepare(options: Options, stakes: plan.StakeCount, spacing: F64) -> Start {
     succeeds and result.destination is :nowhere
   }
 
-  claim if succeeds and options.resume is none { result.saved.is_empty() }
+  claim if succeeds and options.resume is none { result.earlier == survey_file.Contents {} }
   claim if succeeds and options.save is not none { result.destination is :new_file(_) }
   claim if succeeds and options.resume is not none {
     result.destination is :resumed(_, _)
-      and any survey_file.parse(_, array, its_stakes, levels, _) returned saved {
+      and any survey_file.parse(_, array, its_stakes, levels, _) returned earlier {
         array == options.array
           and its_stakes == stakes
           and levels == options.levels
-          and identical(result.saved, saved)
+          and identical(result.earlier, earlier)
       }
   }
 
@@ -127,19 +127,19 @@ fn save(start: Start, done: survey.Survey, spacing: F64) {
     match start.destination {
       :nowhere => io.save_new never called and Snapshot.replace_if_unchanged never called
       :new_file(_) => any io.save_new(_, written, _) returned _ {
-        written == survey_file.text(done, start.saved, spacing)
+        written == survey_file.text(done, start.earlier, spacing)
       }
       :resumed(_, _) => any Snapshot.replace_if_unchanged(_, _, written, _) returned _ {
-        written == survey_file.text(done, start.saved, spacing)
+        written == survey_file.text(done, start.earlier, spacing)
       }
     }
   }
 
   match start.destination {
     :nowhere => {}
-    :new_file(file) => io.save_new(file.path(), survey_file.text(done, start.saved, spacing))
+    :new_file(file) => io.save_new(file.path(), survey_file.text(done, start.earlier, spacing))
     :resumed(file, snapshot) =>
-      snapshot.replace_if_unchanged(file.path(), survey_file.text(done, start.saved, spacing))
+      snapshot.replace_if_unchanged(file.path(), survey_file.text(done, start.earlier, spacing))
   }
 }
 
@@ -187,20 +187,22 @@ fn main() -> u8 {
     any read_site returned given {
       any survey.run returned surveyed {
         any cli.read<Options> returned asked {
-          io.printed()
-              == [
-                report.readings(surveyed, given.spacing),
-                section_title(asked.array, given.spacing),
-                section.draw(surveyed, given.spacing),
-                report.watering(surveyed.contacts),
-                report.summary(surveyed, asked.resume is not none),
-              ].join("\n")
-            and result
-              == if surveyed.entries.any(entry => entry.outcome is :reading(_) | :kept(_)) {
-                0
-              } else {
-                1
-              }
+          any prepare(_, _, _) returned start {
+            io.printed()
+                == [
+                  report.readings(surveyed, given.spacing),
+                  section_title(asked.array, given.spacing),
+                  section.draw(surveyed, given.spacing),
+                  report.watering(surveyed.contacts),
+                  report.summary(surveyed, asked.resume is not none, start.earlier.passed_over),
+                ].join("\n")
+              and result
+                == if surveyed.entries.any(entry => entry.outcome is :reading(_) | :kept(_)) {
+                  0
+                } else {
+                  1
+                }
+          }
         }
       }
     }
@@ -210,7 +212,7 @@ fn main() -> u8 {
   claim before survey.run(_, planned, saved, _, _) {
     any prepare(asked, stakes, _) returned start {
       planned == plan.combinations(asked.array, stakes, asked.levels)
-        and identical(saved, start.saved)
+        and identical(saved, start.earlier.saved)
     }
   }
 
@@ -245,7 +247,7 @@ fn main() -> u8 {
 
   rest = options.rest * 1000
   done = with Instrument = Simulator(field, rest) {
-    survey.run(field.stakes, planned, start.saved, rest, options.tolerance)
+    survey.run(field.stakes, planned, start.earlier.saved, rest, options.tolerance)
   }
 
   printout = [
@@ -253,7 +255,7 @@ fn main() -> u8 {
     section_title(options.array, field.spacing),
     section.draw(done, field.spacing),
     report.watering(done.contacts),
-    report.summary(done, options.resume is not none),
+    report.summary(done, options.resume is not none, start.earlier.passed_over),
   ].join("\n")
 
   // The file comes first, since printing to a closed pipe ends the program.

@@ -527,6 +527,200 @@ test "of two saves at once, the later doesn't replace the earlier" with scenario
   })
 }
 
+// The tests below resume on a line that's been shortened.
+
+test "omissions beyond the last stake are passed over, and aren't met again" with scenarios {
+  with_tool(() => {
+    rocky = quiet(7, "stake 5 loose\nstake 6 loose\nstake 7 loose")
+    expect run_command("- --save ridge.csv", input: rocky) == CommandResult {
+      stdout: """
+        Level     A     B     M     N     Time Current Gain Cycles      Ohms     Ohm-m
+            1     1     4     2     3  0:00:32   50 mA    1      3     31.83     100.0
+            1     2     5     3     4        -  omitted: stake 5 passed no current
+            1     3     6     4     5        -  omitted: stake 6 passed no current
+            1     4     7     5     6        -  omitted: stake 7 passed no current
+            2     1     7     3     5        -  omitted: stake 7 passed no current
+
+        Wenner section, with stakes 0.5 m apart. W marks one to water.
+
+            stake  1       5
+            depth  | | | | W W W
+           0.26 m    ··xxxxxx
+           0.52 m       xx
+
+        Ohm-m:  ·· 110.0 ░░ 121.0 ▒▒ 133.1 ▓▓ 146.4 ██   xx omitted
+
+        Water these stakes:
+          stake 5: no contact, so check its clip and push it in too
+          stake 6: no contact, so check its clip and push it in too
+          stake 7: no contact, so check its clip and push it in too
+
+        5 planned, 1 read, 4 omitted.
+        It took 0:00:36, of which 0:00:29 was waiting for stakes to rest.
+        In the table's order, the waiting would have been about 0:00:29.
+
+        """,
+    }
+
+    expect run_command("- --resume ridge.csv", input: quiet(5)) == CommandResult {
+      stdout: """
+        Level     A     B     M     N     Time Current Gain Cycles      Ohms     Ohm-m
+            1     1     4     2     3     kept   50 mA    1      3     31.83     100.0
+            1     2     5     3     4  0:00:32   50 mA    1      3     31.83     100.0
+
+        Wenner section, with stakes 0.5 m apart. W marks one to water.
+
+            stake  1       5
+            depth  | | | | |
+           0.26 m    ····
+
+        Ohm-m:  ·· 110.0 ░░ 121.0 ▒▒ 133.1 ▓▓ 146.4 ██   xx omitted
+
+        No stake needs watering.
+
+        2 planned, 1 kept, 1 read, 0 omitted.
+        Passed over 3 of the file's rows, beyond stake 5.
+        It took 0:00:35, of which 0:00:30 was waiting for stakes to rest.
+        In the table's order, the waiting would have been about 0:00:30.
+
+        """,
+    }
+
+    expect read_file("ridge.csv")
+      == heading
+        + "0.5,1,1,4,2,3,2,50,1,3,31.831040,100.0,\n"
+        + "0.5,1,2,5,3,4,2,50,1,3,31.831040,100.0,\n"
+    expect run_command("- --resume ridge.csv", input: quiet(5)) == CommandResult {
+      stdout: """
+        Level     A     B     M     N     Time Current Gain Cycles      Ohms     Ohm-m
+            1     1     4     2     3     kept   50 mA    1      3     31.83     100.0
+            1     2     5     3     4     kept   50 mA    1      3     31.83     100.0
+
+        Wenner section, with stakes 0.5 m apart. W marks one to water.
+
+            stake  1       5
+            depth  | | | | |
+           0.26 m    ····
+
+        Ohm-m:  ·· 110.0 ░░ 121.0 ▒▒ 133.1 ▓▓ 146.4 ██   xx omitted
+
+        No stake needs watering.
+
+        2 planned, 2 kept, 0 read, 0 omitted.
+        It took 0:00:02, of which 0:00:00 was waiting for stakes to rest.
+        In the table's order, the waiting would have been about 0:00:00.
+
+        """,
+    }
+  })
+}
+
+test "blank lines aren't counted as passed over, and no reading still exits with 1" with scenarios {
+  with_tool(() => {
+    write_file(
+      "gate.csv",
+      "{heading.trim()}\r\n0.5,2,2,1,4,5,,,,,,,stake 1 passed no current\r\n\r\n"
+        + "0.5,1,2,1,3,4,,,,,,,stake 1 passed no current\r\n"
+        + "0.50,1,3,2,4,5,,,,,,,stake 5 is too dry\r\n",
+    )
+    field = quiet(4, "stake 1 loose")
+    expect run_command("- --array dipole --resume gate.csv", input: field) == CommandResult {
+      exit_code: 1,
+      stderr: "wallsurvey: no reading could be taken\n",
+      stdout: """
+        Level     A     B     M     N     Time Current Gain Cycles      Ohms     Ohm-m
+            1     2     1     3     4        -  omitted: stake 1 passed no current
+
+        Dipole-dipole section, with stakes 0.5 m apart. W marks one to water.
+
+        There are no readings to draw.
+
+        Water these stakes:
+          stake 1: no contact, so check its clip and push it in too
+
+        1 planned, 0 kept, 0 read, 1 omitted.
+        Passed over 2 of the file's rows, beyond stake 4.
+        It took 0:00:01, of which 0:00:00 was waiting for stakes to rest.
+        In the table's order, the waiting would have been about 0:00:00.
+
+        """,
+    }
+  })
+}
+
+test "a row at the far end of the longest line is passed over" with scenarios {
+  with_tool(() => {
+    write_file(
+      "long.csv",
+      heading
+        + "0.5,1,1,4,2,3,1,20,4,5,40.5,127.2,\n"
+        + "0.5,8,65519,65536,65527,65528,,,,,,,stake 65536 is too dry\n",
+    )
+    expect run_command("- --array schlumberger --resume long.csv", input: quiet(4))
+      == CommandResult {
+        stdout: """
+          Level     A     B     M     N     Time Current Gain Cycles      Ohms     Ohm-m
+              1     1     4     2     3     kept   20 mA    4      5     40.50     127.2
+
+          Schlumberger section, with stakes 0.5 m apart. W marks one to water.
+
+              stake  1
+              depth  | | | |
+             0.26 m    ··
+
+          Ohm-m:  ·· 140.0 ░░ 154.0 ▒▒ 169.3 ▓▓ 186.3 ██   xx omitted
+
+          No stake needs watering.
+
+          1 planned, 1 kept, 0 read, 0 omitted.
+          Passed over 1 of the file's rows, beyond stake 4.
+          It took 0:00:01, of which 0:00:00 was waiting for stakes to rest.
+          In the table's order, the waiting would have been about 0:00:00.
+
+          """,
+      }
+  })
+}
+
+test "another array, a deeper level and a repeat are refused beyond the last stake" with scenarios {
+  (option, rows, words) = each(
+    ("", "0.5,2,1,6,3,4,,,,,,,stake 6 is too dry\n", "line 4: this combination isn't in"),
+    (
+      "--levels 1",
+      "0.5,1,3,6,4,5,,,,,,,stake 5 is too dry\n0.5,2,1,7,3,5,,,,,,,stake 5 is too dry\n",
+      "line 5: this combination isn't in",
+    ),
+    ("", "0.5,1,2,5,3,4,,,,,,,stake 5 passed no current\n", "line 4: this combination was already"),
+  )
+  with_tool(() => {
+    file = heading
+      + "0.5,1,1,4,2,3,2,50,1,3,31.831040,100.0,\n"
+      + "0.5,1,2,5,3,4,,,,,,,stake 5 is too dry\n"
+      + rows
+    write_file("line.csv", file)
+    expect is_refused(run_command("- {option} --resume line.csv", input: quiet(4)), words)
+    expect read_file("line.csv") == file
+  })
+}
+
+test "a mistyped number of stakes loses no reading" with scenarios {
+  with_tool(() => {
+    _ = run_command("- --save north.csv", input: "stakes 14\nstake 14 loose")
+    before = read_file("north.csv")
+    expect run_command("- --resume north.csv", input: "stakes 4").stdout.contains(
+      "\n1 planned, 1 kept, 0 read, 0 omitted.\nPassed over 25 of the file's rows, beyond stake 4.\n"
+    )
+
+    // The four omissions are gone. The readings that stay don't count toward exiting with 0.
+    again = run_command("- --resume north.csv --tolerance 1", input: "stakes 4\nstake 1 loose")
+    expect again.exit_code == 1 and again.stdout.contains("\nPassed over 21 of the file's rows,")
+
+    mended = run_command("- --resume north.csv", input: "stakes 14\nstake 14 loose\nseed 2")
+    expect mended.stdout.contains("\n26 planned, 22 kept, 0 read, 4 omitted.\nIt took")
+    expect read_file("north.csv") == before
+  })
+}
+
 // Gives each row's cells, without the heading.
 fn saved_rows(path: Str) -> List<List<Text>> {
   file = read_file(path) else panic("{path} is missing")

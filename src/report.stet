@@ -139,10 +139,17 @@ pub fn watering(contacts: [Contact]) -> Text {
   if lines.is_empty() { "No stake needs watering.\n" } else { "Water these stakes:\n{lines}" }
 }
 
-pub fn summary(done: Survey, is_resumed: Bool) -> Text {
+pub fn summary(done: Survey, is_resumed: Bool, passed_over: Int) -> Text {
   (planned, taken, kept) = (done.entries.size, done.reading_count(), done.kept_count())
   kept_part = if is_resumed { " {kept} kept," } else { "" }
+  passed_line = if passed_over > 0 {
+    "Passed over {passed_over} of the file's rows, beyond stake {done.contacts.size}.\n"
+  } else {
+    ""
+  }
+
   "{planned} planned,{kept_part} {taken - kept} read, {planned - taken} omitted.\n"
+    + passed_line
     + "It took {clock_time(done.finished)}, of which {clock_time(done.waited)} was waiting for stakes to rest.\n"
     + "In the table's order, the waiting would have been about {clock_time(done.unordered_waiting)}.\n"
 }

@@ -12,6 +12,13 @@ const heading: Str = "spacing,level,a,b,m,n,tolerance,ma,gain,cycles,ohms,ohm_m,
 // Six decimals hold a reading's micro-ohms exactly.
 type Number = Decimal(6)
 
+// What a resumed file held. A row that uses a stake beyond today's last is passed over.
+pub data Contents {
+  saved: Saved = Map(),                       // the readings of today's plan
+  beyond: List<(Combination, Reading)> = [],  // those that were passed over, in the table's order
+  passed_over: Int = 0,                       // how many rows were, including omissions
+}
+
 // A combination's level and stakes, as a user counts them.
 fn numbers(combination: Combination) -> [Int; 5] {
   Combination { level, a, b, m, n } = combination
@@ -72,15 +79,25 @@ fn row(entry: Entry, saved: Saved, contacts: [Contact], spacing: F64) -> Text {
   "{label(entry.combination, spacing)},,,,,,,{reason}\n"
 }
 
-pub fn text(done: Survey, saved: Saved, spacing: F64) -> Text {
-  // Each result has one row, in order, and there are no other rows.
+pub fn text(done: Survey, earlier: Contents, spacing: F64) -> Text {
+  // Each result has one row, in order, and then each reading that was passed over. There are no
+  // other rows.
   claim result
     == heading.bytes
       + "\n"
-      + done.entries.flat_map(entry => row(entry, saved, done.contacts, spacing).bytes)
+      + done.entries.flat_map(entry => row(entry, earlier.saved, done.contacts, spacing).bytes)
+      + earlier.beyond.flat_map(
+        ((combination, reading)) => reading_row(combination, reading, spacing).bytes
+      )
 
   var file = heading + "\n"
-  for entry in done.entries { file.add(row(entry, saved, done.contacts, spacing)) }
+  for entry in done.entries { file.add(row(entry, earlier.saved, done.contacts, spacing)) }
+
+  // These stay, or a mistyped `stakes` would erase them for good.
+  for (combination, reading) in earlier.beyond {
+    file.add(reading_row(combination, reading, spacing))
+  }
+
   file
 }
 
@@ -148,13 +165,7 @@ fn find_combination(given: [Int; 5], array: Array, levels: Level) -> Combination
   if numbers(combination) == given { combination } else { none }
 }
 
-fn parse_row(
-  cells: [Text],
-  array: Array,
-  stakes: StakeCount,
-  levels: Level,
-  spacing: F64,
-) -> (Combination, Reading?) {
+fn parse_row(cells: [Text], array: Array, levels: Level, spacing: F64) -> (Combination, Reading?) {
   if cells.size != columns {
     fail BadRow { message: "expected {columns} fields, but there are {cells.size}" }
   }
@@ -164,8 +175,7 @@ fn parse_row(
   }
 
   if parse_numbers(cells[1..6]) is some(given)
-      and find_combination(given, array, levels) is some(combination)
-      and combination.rightmost() < stakes {
+      and find_combination(given, array, levels) is some(combination) {
     return (combination, parse_reading(cells[6..]))
   }
 
@@ -183,11 +193,12 @@ fn next_row(edit reader: csv.Reader) -> Bool {
 
 // Returns the file's readings. Its omissions are checked and then dropped, since they're surveyed
 // again, as if they had no row.
-pub fn parse(file: Str, array: Array, stakes: StakeCount, levels: Level, spacing: F64) -> Saved {
-  // Only planned combinations get a row when the file is written again, so any other reading would
-  // be lost.
+pub fn parse(file: Str, array: Array, stakes: StakeCount, levels: Level, spacing: F64) -> Contents {
+  // A reading in `saved` is only written again if it's planned, so any other would be lost.
   claim if succeeds {
-    every combination, _ in result { plan.combinations(array, stakes, levels).has(combination) }
+    every combination, _ in result.saved {
+      plan.combinations(array, stakes, levels).has(combination)
+    }
   }
 
   var reader = csv.reader(file, ',')
@@ -197,16 +208,21 @@ pub fn parse(file: Str, array: Array, stakes: StakeCount, levels: Level, spacing
   }
 
   skipped = reader.line - 1
-  var saved: Saved = Map(), listed = Set<Combination>()
+  var contents = Contents {}, listed = Set<Combination>()
   {
     while next_row(edit reader) {
-      (combination, reading) = parse_row(reader.row, array, stakes, levels, spacing)
+      (combination, reading) = parse_row(reader.row, array, levels, spacing)
       if listed.has(combination) {
         fail BadRow { message: "this combination was already given" }
       }
 
       listed.add(combination)
-      if reading is some(found) { saved[combination] = found }
+      if combination.rightmost() >= stakes {
+        contents.passed_over += 1
+        if reading is some(found) { contents.beyond.push((combination, found)) }
+      } else if reading is some(found) {
+        contents.saved[combination] = found
+      }
     }
   } catch e {
     fail match e {
@@ -218,5 +234,6 @@ pub fn parse(file: Str, array: Array, stakes: StakeCount, levels: Level, spacing
     }
   }
 
-  saved
+  contents.beyond.sort_by(((combination, _)) => (combination.level, combination.leftmost()))
+  contents
 }

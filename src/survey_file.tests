@@ -30,7 +30,7 @@ test "each outcome has its row" {
     entries.push(Entry { combination: first, started: 0, outcome: :omitted(omission) })
   }
 
-  expect text(survey_with(entries), Map(), 1.0) == """
+  expect text(survey_with(entries), Contents {}, 1.0) == """
     spacing,level,a,b,m,n,tolerance,ma,gain,cycles,ohms,ohm_m,omitted
     1,1,1,4,2,3,7,0.2,256,4,15.915400,100.0,
     1,1,1,4,2,3,,,,,,,stake 2 passed no current
@@ -62,11 +62,11 @@ test "any reading comes back just as it was saved" (
     Entry { combination: planned[0], started: none, outcome: :bad_contact(1) },
     Entry { combination: planned[1], started: 0, outcome: :reading(reading) },
   ])
-  expect parse(text(done, Map(), spacing), :wenner, 5, 8, spacing)
-    == Map.of_pairs([(planned[1], reading)])
+  expect parse(text(done, Contents {}, spacing), :wenner, 5, 8, spacing)
+    == Contents { saved: Map.of_pairs([(planned[1], reading)]) }
 }
 
-fn parse_five(file: Str) -> Saved { parse(file, :wenner, 5, 8, 0.5) }
+fn parse_five(file: Str) -> Saved { parse(file, :wenner, 5, 8, 0.5).saved }
 
 const good_row: Str = "0.5,1,1,4,2,3,2,0.5,4,3,31.800000,99.90,"
 
@@ -158,6 +158,32 @@ test "a short row is refused, and so is a repeat, even of an omission" {
     line_number: 4,
     ..,
   }
+}
+
+test "a row beyond the last stake is refused for all that any other is" {
+  (row, words) = each(
+    ("1,1,3,6,4,5,,,,,,,", "spacing"),
+    ("0.5,1,3,6,4,5,,,,,,", "fields"),
+    ("0.5,1,4,7,5,6,,,,,,,", "already given"),
+    ("0.5,1,4,7,5,6,2,50,1,3,31.8,,", "already given"),
+    ("0.5,1,3,6,4,5,0,50,1,3,31.8,,", "tolerance"),
+    ("0.5,1,3,6,4,5,2,50,1,3,31.8000001,,", "ohms"),
+    ("0.5,1,4,3,5,6,,,,,,,", "plan"),
+    ("0.5,2,3,6,4,5,,,,,,,", "plan"),
+    ("0.5,9,1,28,10,19,,,,,,,", "plan"),
+    ("0.5,1,65534,65537,65535,65536,,,,,,,", "plan"),
+    ("0.5,1,65537,65540,65538,65539,,,,,,,", "plan"),
+  )
+  expect parse_five("{heading}\n0.5,1,4,7,5,6,,,,,,,\n{row}\n") fails Mistake {
+    line_number: 3,
+    message,
+  } and message.contains(words)
+}
+
+test "a row is passed over however many levels are asked for" {
+  file = "{heading}\n0.5,21845,1,65536,21846,43691,,,,,,,\n"
+  expect parse(file, :wenner, 65_535, Int.max_value(), 0.5) == Contents { passed_over: 1 }
+  expect parse(file, :wenner, 65_536, Int.max_value(), 0.5) == Contents {}
 }
 
 test "a wrong heading is refused" {
