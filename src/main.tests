@@ -503,8 +503,9 @@ test "a resume that can't write leaves the old file whole, and still reports" wi
 }
 
 test "a save or a resume that's interrupted leaves the old file or the new one" with scenarios {
-  command = each("five --save new.csv", "five --resume north.csv")
+  command = each("five --save new.csv", "five --resume north.csv", "five --resume longer.csv")
   with_tool(() => {
+    write_file("longer.csv", heading + "0.5,1,3,6,4,5,2,50,1,3,31.831040,100.0,\n")
     write_file("north.csv", heading + "0.5,1,1,4,2,3,2,50,1,3,31.831040,100.0,\n")
     check_all_or_nothing(command)
   })
@@ -727,6 +728,12 @@ fn saved_rows(path: Str) -> List<List<Text>> {
   file.lines()[1..].map(line => line.split(',').map(cell => copy cell))
 }
 
+fn write_rows(path: Str, rows: [List<Text>]) {
+  write_file(path, heading + rows.map(cells => cells.join(",")).join("\n"))
+}
+
+fn is_beyond(cells: [Text], stakes: Int) -> Bool { cells[2..6].any(cell => whole(cell) > stakes) }
+
 type Tolerance = Int where 1 <= it <= 4
 
 data Day {
@@ -737,6 +744,7 @@ data Day {
   adds_stake: Bool,
   adds_level: Bool,
   deleted_row: u8?,
+  pulled_stakes: u8?,  // how many are missing from the far end, on this day only
 }
 
 test "no series of resumes loses a reading, or reports one that's too loose" (
@@ -744,25 +752,40 @@ test "no series of resumes loses a reading, or reports one that's too loose" (
   days: [Day; 4],
 ) with scenarios {
   with_tool(() => {
-    var stakes = 6, levels = 1, before = List<List<Text>>()
+    var full_length = 6, levels = 1, before = List<List<Text>>()
     for number, day in days {
-      if day.adds_stake { stakes += 1 }
+      if day.adds_stake { full_length += 1 }
+      stakes = full_length - Int(day.pulled_stakes else 0) % (full_length - 3)
       if day.adds_level { levels += 1 }
       if day.deleted_row is some(row) and not before.is_empty() {
         _ = before.remove(Int(row) % before.size)
-        write_file("line.csv", heading + before.reversed().map(cells => cells.join(",")).join("\n"))
+        write_rows("line.csv", before.reversed())
       }
 
       var field = "stakes {stakes}\nsoil 5\nseed {day.seed}\n"
       if day.is_noisy { field.add("noise 3000\n") }
       if day.loose_stake is some(stake) { field.add("stake {Int(stake) % stakes + 1} loose\n") }
       action = if number == 0 { "--save" } else { "--resume" }
-      result = run_command(
-        "- {action} line.csv --array {array.name} --levels {levels} --tolerance {day.tolerance} --rest 0",
-        input: field,
-      )
+      options = "--array {array.name} --levels {levels} --tolerance {day.tolerance} --rest 0"
+      result = run_command("- {action} line.csv {options}", input: field)
 
-      (printed, after) = (printed_rows(result.stdout), saved_rows("line.csv"))
+      // Rows beyond the last stake only add a line to the report, and their readings stay.
+      beyond = before.filter(cells => is_beyond(cells, stakes))
+      if not beyond.is_empty() {
+        write_rows("trimmed.csv", before.filter(cells => not is_beyond(cells, stakes)))
+        trimmed = run_command("- --resume trimmed.csv {options}", input: field)
+        line = "Passed over {beyond.size} of the file's rows, beyond stake {stakes}."
+        stdout = trimmed.stdout.replace(" omitted.\n", " omitted.\n{line}\n")
+        expect result == CommandResult { ..trimmed, stdout }
+      }
+
+      expect result.stdout.contains("Passed over") == not beyond.is_empty()
+      rows = saved_rows("line.csv")
+      after = rows.filter(cells => not is_beyond(cells, stakes))
+      spared = beyond.filter(cells => cells[10] != "")
+      expect rows == after + spared.sorted_by(cells => (whole(cells[1]), whole(cells[2])))
+
+      printed = printed_rows(result.stdout)
       wanted = positions(array, stakes, levels)
       expect printed.map(row => (row.level, row.stakes)) == wanted
       expect after.map(cells => (whole(cells[1]), cells[2..6].map(cell => whole(cell)))) == wanted
@@ -784,7 +807,7 @@ test "no series of resumes loses a reading, or reports one that's too loose" (
         }
       }
 
-      before = after
+      before = rows
     }
   })
 }

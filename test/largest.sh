@@ -1,6 +1,6 @@
 #!/bin/sh
 # Surveys the longest line that the box can address, and checks the printed table from outside.
-# Then it waters the line, and resumes.
+# Then it waters the line and resumes, at its full length and at half.
 set -eu
 
 cat > site <<'END'
@@ -37,3 +37,15 @@ grep -q '^524180 planned, 524140 kept, 40 read, 0 omitted' out
 paste -d, before.csv line.csv | awk -F, '
   $24 == "" { exit 1 }
   { for (n = 1; n <= ($11 == "" ? 6 : 13); n++) if ($n "" != $(n + 13) "") exit 1 }'
+
+# With half the line pulled up, the report is that of a file without those rows, and one more line.
+sed 's/^stakes .*/stakes 32768/' watered > half
+awk -F, 'NR == 1 || $4 <= 32768' before.csv > trimmed.csv
+cp before.csv short.csv
+"$PROGRAM" half --resume trimmed.csv > expected
+"$PROGRAM" half --resume short.csv > out
+grep -qx "Passed over 262144 of the file's rows, beyond stake 32768." out
+grep -v '^Passed over' out | cmp - expected
+
+# Their omissions are dropped, and their readings stay.
+awk -F, 'NR > 1 && $4 > 32768 && $11 != ""' before.csv | cat trimmed.csv - | cmp - short.csv
