@@ -189,23 +189,35 @@ fn main() -> u8 {
         any cli.read<Options> returned asked {
           any prepare(_, _, _) returned start {
             io.printed()
-                == [
-                  report.readings(surveyed, given.spacing),
-                  section_title(asked.array, given.spacing),
-                  section.draw(surveyed, given.spacing),
-                  report.watering(surveyed.contacts),
-                  report.summary(surveyed, asked.resume is not none, start.earlier.passed_over),
-                ].join("\n")
-              and result
-                == if surveyed.entries.any(entry => entry.outcome is :reading(_) | :kept(_)) {
-                  0
-                } else {
-                  1
-                }
+              == [
+                report.readings(surveyed, given.spacing),
+                section_title(asked.array, given.spacing),
+                section.draw(surveyed, given.spacing),
+                report.watering(surveyed.contacts),
+                report.summary(surveyed, asked.resume is not none, start.earlier.passed_over),
+              ].join("\n")
           }
         }
       }
     }
+  }
+
+  // It then exits with 0 if that survey has a reading, and otherwise with 1.
+  claim if result != 2 and result != 3 {
+    any survey.run returned surveyed {
+      result
+        == if surveyed.entries.any(entry => entry.outcome is :reading(_) | :kept(_)) {
+          0
+        } else {
+          1
+        }
+    }
+  }
+
+  // Which rows are passed over goes by the user's array and levels, and the site's stakes.
+  claim before prepare(its_options, stakes, _) {
+    any cli.read<Options> returned asked { identical(its_options, asked) }
+      and any read_site returned given { stakes == given.stakes }
   }
 
   // The survey and the file start from the same saved readings, which were read for this plan.

@@ -160,6 +160,11 @@ fn is_blank(cells: [Text]) -> Bool {
 
 // Returns the combination that a row names, if it would be planned on the longest line.
 fn find_combination(given: [Int; 5], array: Array, levels: Level) -> Combination? {
+  claim every combination: Combination {
+    (result == combination)
+      == (numbers(combination) == given and plan.is_wanted(combination, array, 65_536, levels))
+  }
+
   [level, a, b, _, _] = given
   combination = try plan.position(array, levels, level, min(a, b) - 1)
   if numbers(combination) == given { combination } else { none }
@@ -191,6 +196,14 @@ fn next_row(edit reader: csv.Reader) -> Bool {
   false
 }
 
+spec fn holds_every_reading(contents: Contents) -> Bool {
+  every parse_row(_, _, _, _) returned parsed {
+    if parsed is (combination, some(reading)) {
+      contents.saved.get(combination) == reading or contents.beyond.has((combination, reading))
+    }
+  }
+}
+
 // Returns the file's readings. Its omissions are checked and then dropped, since they're surveyed
 // again, as if they had no row.
 pub fn parse(file: Str, array: Array, stakes: StakeCount, levels: Level, spacing: F64) -> Contents {
@@ -200,6 +213,17 @@ pub fn parse(file: Str, array: Array, stakes: StakeCount, levels: Level, spacing
       plan.combinations(array, stakes, levels).has(combination)
     }
   }
+
+  // The rest are of a longer line's plan, and need a stake that today's line doesn't have.
+  claim if succeeds {
+    every (combination, _) in result.beyond {
+      plan.is_wanted(combination, array, 65_536, levels)
+        and not plan.is_wanted(combination, array, stakes, levels)
+    }
+  }
+
+  // No row's reading is dropped or altered, however short today's line is.
+  claim if succeeds { holds_every_reading(result) }
 
   var reader = csv.reader(file, ',')
   has_rows = next_row(edit reader) catch _ { false }
@@ -211,6 +235,9 @@ pub fn parse(file: Str, array: Array, stakes: StakeCount, levels: Level, spacing
   var contents = Contents {}, listed = Set<Combination>()
   {
     while next_row(edit reader) {
+      invariant holds_every_reading(contents)
+      invariant every combination, _ in contents.saved { listed.has(combination) }
+
       (combination, reading) = parse_row(reader.row, array, levels, spacing)
       if listed.has(combination) {
         fail BadRow { message: "this combination was already given" }
