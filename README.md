@@ -99,13 +99,27 @@ rest of today's plan is surveyed. So you can add levels, add stakes at the far e
 or delete a doubtful row. If a looser reading can't be replaced, the report shows today's omission, and
 the file still has the reading. The times cover only this run.
 
+A line can be shortened too, but only at its far end, since stakes are numbered from the near one. Lower
+`stakes` in the site, and resume. The rows that need a stake beyond the last aren't surveyed, listed or
+drawn, and the report counts them, so that you notice a mistyped `stakes`.
+
+```text
+2 planned, 1 kept, 1 read, 0 omitted.
+Passed over 3 of the file's rows, beyond stake 5.
+```
+
+Those that were omissions are dropped from the file. **Those with readings stay at the end of the file,**
+since a saved reading is never lost. Each resume passes over them again, until you delete them or raise
+`stakes` to reach them.
+
 **Another line's file with the same layout can't be told apart.** The file doesn't say where it was
 taken, so that line's readings would be kept as this one's. Name each file for its line.
 
 The file may go through a spreadsheet, which can reorder its rows and add or drop trailing zeros. `ohm_m`
 is worked out again, and a row with empty `ohms` is an omission. The file is refused, with the line at
 fault, if it has the wrong heading, or a row with the wrong number of fields, another spacing, a
-combination that's repeated or isn't in today's plan, or a reading that no survey gives.
+combination that's repeated or that today's array and levels wouldn't plan even on 65,536 stakes, or a
+reading that no survey gives. That goes for rows beyond the last stake too.
 
 ## Site files
 
@@ -180,10 +194,14 @@ Proved of the results:
   only tested.
 
 Proved of the saved file:
-- It has the heading, then one row for each result, in order, and nothing else.
-- Each reading that was read from the old file is of a planned combination. That combination's new row
-  is written from the same reading, unless today's is tighter and replaces it. A new reading is written
-  too, unless a saved one is at least as tight.
+- It has the heading, one row for each result, in order, one for each reading that was passed over, and
+  nothing else.
+- Each reading that was read from the old file is of a planned combination, or is passed over. A planned
+  combination's new row is written from the same reading, unless today's is tighter and replaces it. A
+  new reading is written too, unless a saved one is at least as tight.
+- A reading is only passed over if today's array and levels would plan it on 65,536 stakes, but not on
+  today's line. It's written again unchanged, and the survey is given only the readings of its own plan.
+  Counting the rows that are passed over, and their order in the file, are only tested.
 - Reading the old file, what it's refused for, and how a row spells its cells are only tested. So is
   that a saved reading reads back unchanged, and that the file is the one that the command line names.
 - Files are only changed by two library calls, which write all or nothing. That a full disk, a kill, a
