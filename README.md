@@ -160,15 +160,14 @@ what it gives says nothing of one that panics or runs out of memory.
 Proved of the command line:
 - The survey has the array, levels, rest and tolerance in the options, and the site's stakes. The
   simulator gets that site and that rest.
-- Unless it shows its help, refuses the options, the site or the file, or can't write, its standard
-  output is that one survey's report and nothing else. It then exits with 0 exactly when there's a
-  reading, new or kept.
+- Standard output is that one survey's report and nothing else, and the exit is 0 exactly when there's a
+  reading, new or kept. This leaves out `--help`, a refusal and a failed write.
 - A refusal comes before any surveying or saving. The file is saved before the report is printed, and if
   that fails the exit is 3. That the report is then still printed is only tested.
 - The table and the section are given the site's spacing. The Ohm-m and depths that they work out from
   it are only tested.
-- These start from the options and the site as they were read. Reading them, and their defaults, are
-  only tested.
+
+Reading the options and the site, and their defaults, are only tested.
 
 Proved of the results:
 - The plan has every position of the array that fits on the line, down to the last level, once each and
@@ -181,32 +180,37 @@ Proved of the results:
   a kept one, that takes the file's word for it.
 - Of the rest, a combination is left untried exactly when one of its stakes was found loose or too dry,
   and it names such a stake. Any other has the outcome of its own try, which was made with just its four
-  stakes connected, each to its own bus. Why a try failed is only tested.
+  stakes connected, as A, B, M and N. That a try gives a reading when it should, and the reason when it
+  doesn't, are only tested.
 - A new reading is the mean of its own last three cycles, which agreed within the tolerance. In each, the
   pulses were forward, reversed, reversed and forward, at the reading's current and gain, with the
   current held and the voltage in range. That it stops as soon as three agree is only tested.
+  **The tolerance doesn't limit a reading's error.** Noisy cycles can agree by chance, and through very
+  dry stakes a reading can be 20% off at a tolerance of 2%.
 - A cycle's resistance is what Ohm's law makes of the meter's answers. At a steady current, a natural
   voltage that's steady, or changes by the same amount from each pulse to the next, adds nothing to it.
   That the pulses are evenly spaced in time is only tested.
-- The order that's picked is never forecast to wait longer than the table's order, since the two are
-  compared on every run. The waiting that's given for the table's order is the forecast for just that
-  order. That the survey follows the picked order, and that forecasts come true on a quiet site, are
-  only tested.
+- Every run checks that the order it picks is forecast to wait no longer than the table's order. The
+  waiting that's reported for the table's order is that order's forecast. That the survey follows the
+  picked order, and that forecasts come true on a quiet site, are only tested.
 
 Proved of the saved file:
 - It has the heading, one row for each result, in order, one for each reading that was passed over, and
   nothing else.
-- Each reading that was read from the old file is of a planned combination, or is passed over. A planned
-  combination's new row is written from the same reading, unless today's is tighter and replaces it. A
-  new reading is written too, unless a saved one is at least as tight.
+- Every new reading is saved.
+- Every reading that was read from the old file is saved again, unless a tighter one of the same
+  combination replaces it.
 - A reading is only passed over if today's array and levels would plan it on 65,536 stakes, but not on
-  today's line. It's written again unchanged, and the survey is given only the readings of its own plan.
-  Counting the rows that are passed over, and their order in the file, are only tested.
-- Reading the old file, what it's refused for, and how a row spells its cells are only tested. So is
-  that a saved reading reads back unchanged, and that the file is the one that the command line names.
-- Files are only changed by two library calls, which write all or nothing. That a full disk, a kill, a
-  power cut or a second run at the same time loses no saved reading is only tested. On a disk with no
-  journal, such as FAT or exFAT, a power cut during the write can still lose the file.
+  today's line. The survey never sees such a reading.
+- Files are only changed by two library calls, which write all or nothing.
+
+Those proofs don't cover turning rows into readings and back. So it's only tested that every row of the
+old file is read, that a reading's numbers come back unchanged, and that a bad file is refused. So are
+the count and order of the rows that are passed over, and that the file is the one you named.
+
+That a full disk, a kill, a power cut or a second run at the same time loses no saved reading is only
+tested too. On a disk with no journal, such as FAT or exFAT, a power cut during the write can still lose
+the file. Another program's edit can be lost if it comes just as the file is replaced.
 
 Only tested: finding dry stakes, picking current and gain, the readings' accuracy, the simulator and its
 ground model (against published depths and closed formulas), site files, the picture, the watering list
@@ -214,4 +218,5 @@ and the summary's counts and times. So is how good the order is: it's the best p
 lines where every order was tried, and has no such promise on longer ones.
 
 A line of 65,536 stakes has about 524,000 readings on 8 levels, and takes about 2 seconds and 150 MB.
-Resuming it takes about 2 seconds and 220 MB.
+Resuming it takes about 2 seconds and 220 MB. A wall that runs under the whole line is much slower to
+simulate, and can take 2 minutes.
