@@ -811,3 +811,69 @@ test "no series of resumes loses a reading, or reports one that's too loose" (
     }
   })
 }
+
+// The tests below are of readings and settings that could go wrong with no warning.
+
+test "cycles that agree by luck are omitted, and read again after watering" with scenarios {
+  with_tool(() => {
+    field = "stakes 32\nseed 18\n"
+    dry = run_command("- --array dipole --save dry.csv", input: field + "contact 40000")
+    for stakes in [[4, 3, 12, 13], [13, 12, 21, 22]] {
+      expect dry.stdout.lines()[1..]
+            .first_where(line => line.words().list()[1..5].map(word => whole(word)) == stakes)
+          is some(row)
+        and row.ends_with("omitted: no agreement in 12 cycles")
+    }
+
+    watered = run_command("- --array dipole --resume dry.csv", input: field)
+    expect printed_rows(watered.stdout)
+      .all(row => row.ohm_meters is some(value) and 95.0 < value < 105.0)
+  })
+}
+
+test "a noisy reading is only given if all of its cycles were close" with scenarios {
+  with_tool(() => {
+    field = "stakes 4\nsoil 1\nnoise 2000\nnatural 0\n"
+    expect run_command("-", input: field + "seed 168\n") == CommandResult {
+      exit_code: 1,
+      stderr: "wallsurvey: no reading could be taken\n",
+      stdout: """
+        Level     A     B     M     N     Time Current Gain Cycles      Ohms     Ohm-m
+            1     1     4     2     3  0:00:31  omitted: no agreement in 12 cycles
+
+        Wenner section, with stakes 0.5 m apart. W marks one to water.
+
+        There are no readings to draw.
+
+        No stake needs watering.
+
+        1 planned, 0 read, 1 omitted.
+        It took 0:00:44, of which 0:00:30 was waiting for stakes to rest.
+        In the table's order, the waiting would have been about 0:00:30.
+
+        """,
+    }
+
+    expect run_command("-", input: field + "seed 134\n") == CommandResult {
+      stdout: """
+        Level     A     B     M     N     Time Current Gain Cycles      Ohms     Ohm-m
+            1     1     4     2     3  0:00:31   50 mA  256      8    0.3328     1.046
+
+        Wenner section, with stakes 0.5 m apart. W marks one to water.
+
+            stake  1
+            depth  | | | |
+           0.26 m    ··
+
+        Ohm-m:  ·· 1.150 ░░ 1.265 ▒▒ 1.392 ▓▓ 1.531 ██   xx omitted
+
+        No stake needs watering.
+
+        1 planned, 1 read, 0 omitted.
+        It took 0:00:40, of which 0:00:30 was waiting for stakes to rest.
+        In the table's order, the waiting would have been about 0:00:30.
+
+        """,
+    }
+  })
+}
