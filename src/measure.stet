@@ -183,6 +183,11 @@ spec fn have_cycles_used(current: Current, gain: Gain) -> Bool {
   }
 }
 
+// These are the bounds of every cycle since the last that was out of range.
+spec fn have_cycles_been_within(low: Int, high: Int) -> Bool {
+  after run_cycle(_, _) returned some(cycle) { low <= cycle <= high or run_cycle returned none }
+}
+
 // `loop_ohms` is what the contact tests found for the two current stakes together.
 pub fn take_reading(loop_ohms: Int, tolerance: Percent) -> Reading {
   claim rig.is_source_off()
@@ -199,6 +204,14 @@ pub fn take_reading(loop_ohms: Int, tolerance: Percent) -> Reading {
       and recent_cycle(1) is some(third)
       and do_agree(first, second, third, one_count(result.current, result.gain), tolerance)
       and result.micro_ohms == (first + second + third) / 3
+  }
+
+  // All the cycles since the last that was out of range spread over at most five times the
+  // tolerance.
+  claim if succeeds {
+    any low: Int, high: Int {
+      have_cycles_been_within(low, high) and (high - low) * 100 <= 5 * tolerance * low
+    }
   }
 
   // The reading gives the current and the gain of every cycle since the last that was out of range.

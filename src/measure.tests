@@ -95,6 +95,32 @@ test "it gives up after twelve cycles" with Instrument = Simulator(quiet, 0) {
   expect Instrument.read_voltmeter.calls.size == 2 + 12 * 4
 }
 
+test "all the cycles may spread over exactly five times the tolerance of the lowest"
+    with Instrument = Simulator(quiet, 0) {
+  connect(wenner)
+  (tolerance, excess) = (each(1, 2, 10), each(0, 1))
+  (low, high) = (5000, 5000 + 250 * tolerance + excess)
+  middle = (low + high) / 2
+  (first, second, later) = each((high, high, low), (low, low, high), (low, high, middle))
+  script(10_000, List.filled_by(if excess == 0 { 5 } else { 12 }, cycle => {
+    [first, second].get(cycle) else later
+  }))
+
+  if excess == 0 {
+    expect take_reading(2000, tolerance).micro_ohms == later * 5120
+  } else {
+    expect take_reading(2000, tolerance) fails Omission.unsteady
+    expect Instrument.read_voltmeter.calls.size == 2 + 12 * 4
+  }
+}
+
+test "a cycle that's out of range starts the spread afresh" with Instrument = Simulator(quiet, 0) {
+  connect(wenner)
+  script(100, [9000, 6400, 6400, 6400, full_scale, 1600, 1600, 1600])
+  expect take_reading(2000, 2)
+    == Reading { micro_ohms: 100 * 5120, current: :ma50, gain: :x16, cycles: 8, tolerance: 2 }
+}
+
 test "a cycle that's out of range is never used, and lowers the gain"
     with Instrument = Simulator(quiet, 0) {
   connect(wenner)
@@ -115,7 +141,7 @@ test "a stake that comes loose during a reading spoils it" with Instrument = Sim
   expect take_reading(2000, 2) fails Omission.no_current
 }
 
-type Signal = level | just_above | far_above | zero | negative | out_of_range
+type Signal = level | just_above | far_above | widest | too_wide | zero | negative | out_of_range
 type Signals = List<Signal> where it.size <= 12
 
 // The rules in NOTES.md, in counts, for cycles at 50 mA that begin with a gain of 4.
@@ -131,7 +157,8 @@ fn plain_reading(signals: [Counts], tolerance: Int) -> Reading {
     kept.push(counts)
     latest = kept.last_items(3)
     if latest.size == 3
-        and latest.all(one => latest.all(other => (one - other + 1) * 100 <= tolerance * other)) {
+        and latest.all(one => latest.all(other => (one - other + 1) * 100 <= tolerance * other))
+        and kept.all(one => kept.all(other => (one - other) * 100 <= 5 * tolerance * other)) {
       micro_ohms = latest.sum() * (if gain == :x1 { 5120 } else { 1280 }) / 3
       return Reading { micro_ohms, current: :ma50, gain, cycles: index + 1, tolerance }
     }
@@ -146,15 +173,18 @@ type Answer = given(Reading) | omitted(Omission)
 
 test "any run of cycles gives what a plain version does" (signals: Signals, tolerance: Percent)
     with Instrument = Simulator(quiet, 0) {
-  // The signals repeat until there are twelve. `just_above` is the most that agrees with `level`.
+  // The signals repeat until there are twelve. `just_above` is the most that agrees with `level`,
+  // and `widest` is the most that may come before three of it.
   counts: List<Counts> = List.filled_by(
     12,
     cycle => match signals.get(cycle % max(signals.size, 1)) else Signal.level {
-      :level => 10_000
-      :just_above => 10_000 + 100 * tolerance - 1
-      :far_above => 10_000 + 100 * tolerance
+      :level => 5000
+      :just_above => 5000 + 50 * tolerance - 1
+      :far_above => 5000 + 50 * tolerance
+      :widest => 5000 + 250 * tolerance
+      :too_wide => 5000 + 250 * tolerance + 1
       :zero => 0
-      :negative => -10_000
+      :negative => -5000
       :out_of_range => if cycle % 2 == 0 { full_scale } else { -full_scale }
     },
   )
