@@ -15,7 +15,8 @@
    appears exactly once, as a reading or an explained omission. That holds in the report and in the
    saved file, after any series of resumes.
 5. A reading is only given when its last three cycles agree within the user's tolerance, and natural
-   voltages don't count toward it. A kept reading was held to today's tolerance or a tighter one.
+   voltages don't count toward it. No new reading comes from cycles that spread over more than five times
+   its tolerance. A kept reading was held to today's tolerance or a tighter one.
 6. When the survey ends, the current is off and every relay is open.
 7. A saved reading is never lost or altered, unless a tighter reading of the same combination replaces
    it. A failed or interrupted write leaves the old file whole.
@@ -49,9 +50,11 @@
 - A reading gets the largest current, from 0.1 to 100 mA, that its stakes allow and that doesn't
   overload the voltmeter, and then the highest gain that leaves a quarter of the range spare.
 - A cycle is four pulses of 250 ms: forward, reversed, reversed, forward. One that goes out of range is
-  dropped, lowers the gain, and starts the count of three again.
+  dropped, lowers the gain, and starts the count of three and the spread afresh.
 - Cycles agree if their spread, plus one count of the voltmeter, is within the tolerance of the smallest.
   So a reading is always positive. After 12 cycles the combination is omitted, and isn't tried again.
+- The limit of five times the tolerance has no count added, and applies to the cycles in whole micro-ohms.
+  A saved reading isn't held to it, since the file doesn't have its cycles.
 - The table is listed by level and position. Its Time column shows the order that was used.
 - The section's five shades go in equal ratios from the lowest reading to the highest, but each covers
   at least 10%, so that noise doesn't look like a wall. A row's depth is its median depth of

@@ -46,6 +46,12 @@ walls are the two solid bands. The section shows each reading where it was taken
 inversion, so a wall smears downward. Times are simulated, and the survey above runs in under a second.
 The last line assumes that every reading takes just three cycles, so it's too high on a noisy site.
 
+A reading is the mean of its last three cycles. Noisy ones can agree by luck, so all of its cycles so far
+also have to be close: the highest minus the lowest is at most five times the tolerance of the lowest,
+which is 10% by default. A cycle that goes out of range starts this afresh, as it does the count of three.
+A combination that has no reading after 12 cycles is omitted. **Luck can still pass both rules,** so the
+tolerance doesn't limit a reading's error. Through very dry stakes, one can be 15% off at a tolerance of 2%.
+
 | Option | Default | |
 |-|-|-|
 | `--array NAME` | `wenner` | `wenner`, `schlumberger` or `dipole` |
@@ -184,9 +190,9 @@ Proved of the results:
   doesn't, are only tested.
 - A new reading is the mean of its own last three cycles, which agreed within the tolerance. In each, the
   pulses were forward, reversed, reversed and forward, at the reading's current and gain, with the
-  current held and the voltage in range. That it stops as soon as three agree is only tested.
-  **The tolerance doesn't limit a reading's error.** Noisy cycles can agree by chance, and through very
-  dry stakes a reading can be 20% off at a tolerance of 2%.
+  current held and the voltage in range. All of its cycles since the last that was out of range spread
+  over at most five times the tolerance of the lowest. That it stops as soon as both rules are met is only
+  tested.
 - A cycle's resistance is what Ohm's law makes of the meter's answers. At a steady current, a natural
   voltage that's steady, or changes by the same amount from each pulse to the next, adds nothing to it.
   That the pulses are evenly spaced in time is only tested.

@@ -25,6 +25,9 @@ pub type Omission =
 pub const agreeing_cycles = 3
 pub const max_cycles = 12
 
+// All of a reading's cycles have to be within this many times its tolerance.
+const max_spread = 5
+
 // In this order a steady natural voltage cancels, and so does a steady drift in it.
 const reversals: [Polarity; 4] = [:forward, :reversed, :reversed, :forward]
 
@@ -230,6 +233,9 @@ pub fn take_reading(loop_ohms: Int, tolerance: Percent) -> Reading {
     invariant run_cycle.calls.size == count - 1 and have_cycles_used(current, gain)
     invariant if cycles.size >= 1 { recent_cycle(1) == cycles[cycles.size - 1] }
     invariant if cycles.size >= 2 { recent_cycle(2) == cycles[cycles.size - 2] }
+    invariant after run_cycle(_, _) returned some(earlier) {
+      cycles.has(earlier) or run_cycle returned none
+    }
 
     cycle = run_cycle(current, gain) else {
       gain = Gain.all.get(Int(gain) - 1) else fail Omission.overload
@@ -239,11 +245,17 @@ pub fn take_reading(loop_ohms: Int, tolerance: Percent) -> Reading {
 
     cycles.push(cycle)
     [first, second, third] = cycles.last_items(agreeing_cycles) else continue
+
+    // Three noisy cycles can agree by luck, so the earlier ones have to be close too.
+    (some(low), some(high)) = (cycles.min(), cycles.max()) else panic("there are three cycles")
+    if (high - low) * 100 > max_spread * tolerance * low { continue }
+
     step = micro_ohms_per_count(current, gain)
     if agreed_value([first, second, third], step, tolerance) is some(micro_ohms) {
       prove micro_ohms == (first + second + third) / 3
       prove step == one_count(current, gain)
       prove do_agree(first, second, third, step, tolerance)
+      prove have_cycles_been_within(low, high)
       return Reading { micro_ohms, current, gain, cycles: count, tolerance }
     }
   }

@@ -83,7 +83,7 @@ fn script(trial: Counts, cycles: [Counts]) {
 
 test "it repeats until three cycles in a row agree" with Instrument = Simulator(quiet, 0) {
   connect(wenner)
-  script(10_000, [10_000, 10_000, 12_000, 10_000, 10_199, 10_101])
+  script(10_000, [10_000, 10_000, 10_900, 10_000, 10_199, 10_101])
   expect take_reading(2000, 2)
     == Reading { micro_ohms: 10_100 * 5120, current: :ma50, gain: :x1, cycles: 6, tolerance: 2 }
 }
@@ -197,7 +197,12 @@ test "any run of cycles gives what a plain version does" (signals: Signals, tole
 
 test "the last of twelve cycles can still agree" with Instrument = Simulator(quiet, 0) {
   connect(wenner)
-  script(10_000, List.filled_by(12, cycle => if cycle < 9 { 1000 * (cycle + 1) } else { 10_000 }))
+  script(10_000, List.filled_by(12, cycle => if cycle < 9 {
+    10_300 + cycle % 2 * 300
+  } else {
+    10_000
+  }))
+
   expect take_reading(2000, 2).cycles == 12
 }
 
