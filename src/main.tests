@@ -877,3 +877,20 @@ test "a noisy reading is only given if all of its cycles were close" with scenar
     }
   })
 }
+
+test "ditto marks don't hide a saved reading, even beyond the last stake" with scenarios {
+  field = each(quiet(6, "stake 6 loose"), quiet(4))
+  with_tool(() => {
+    file = heading
+      + "0.5,1,1,4,2,3,2,50,1,3,31.831040,100.0,\n"
+      + "0.5,1,2,5,3,4,,,,,,,\"\n"
+      + "0.5,1,3,6,4,5,2,50,1,3,31.831040,100.0,\"\n"
+    write_file("ditto.csv", file)
+    expect run_command("- --resume ditto.csv", input: field) == CommandResult {
+      exit_code: 2,
+      stderr: "wallsurvey: ditto.csv: line 3: a quote isn't closed on this line, and a cell can't hold a line break\n",
+    }
+
+    expect read_file("ditto.csv") == file
+  })
+}
