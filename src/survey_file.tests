@@ -207,3 +207,71 @@ test "no cell makes the reader panic" (column: u8, cell: Text) {
     return
   }
 }
+
+// What someone may type in a cell that takes any text.
+table Typed     | cell: Str {
+  nothing       | ""
+  ditto         | "\""
+  empty_quotes  | "\"\""
+  quoted        | "\"rock, \"\"flat\"\"\""
+  opening_quote | "\"rock"
+  closing_quote | "rock\""
+}
+
+type Line =
+  | blank(Typed)
+  | omission(ohm_m: Typed, omitted: Typed)
+  | reading(ohm_m: Typed, omitted: Typed)
+
+type Lines = List<Line> where it.size <= 6
+
+fn Line.written(self, combination: Combination) -> Text {
+  match self {
+    :blank(typed) => typed.cell
+    :omission(ohm_m, omitted) => "{label(combination, 0.5)},,,,,,{ohm_m.cell},{omitted.cell}"
+    :reading(ohm_m, omitted) =>
+      "{label(combination, 0.5)},2,50,1,3,31.8,{ohm_m.cell},{omitted.cell}"
+  }
+}
+
+// The last three rows are beyond the last stake.
+test "a file is read as each of its lines would be alone" (lines: Lines, has_crlf: Bool) {
+  planned = plan.combinations(:wenner, 9, 1)
+  rows = List.filled_by(lines.size, index => lines[index].written(planned[index]))
+  end = if has_crlf { "\r\n" } else { "\n" }
+  file = heading + end + rows.join(end)
+
+  var expected = Contents {}
+  for index, one in rows {
+    alone = parse(heading + end + one, :wenner, 6, 1, 0.5) catch _ {
+      expect parse(file, :wenner, 6, 1, 0.5) fails Mistake { line_number, .. }
+        and line_number == index + 2
+      return
+    }
+
+    for combination, reading in alone.saved { expected.saved[combination] = reading }
+    expected.beyond.extend(alone.beyond)
+    expected.passed_over += alone.passed_over
+  }
+
+  expect parse(file, :wenner, 6, 1, 0.5) == expected
+}
+
+test "a line break is refused in any cell, at the line where its row begins" {
+  end = each("\n", "\r\n", "\r")
+  for column in heading.split(',') {
+    expect parse_five(with_cell(column, "\"{end}\"")) fails Mistake { line_number: 3, message }
+      and message.contains("line break")
+  }
+
+  // These would otherwise be blank lines.
+  blank = each("\"{end}\"", ",,,,,,,,,,,,\" {end}\"")
+  expect parse_five("\n{heading}\n\n{blank}\n{good_row}\n") fails Mistake { line_number: 3, .. }
+  expect parse_five("{blank}\n{heading}\n{good_row}\n") fails Mistake { line_number: 1, .. }
+}
+
+test "a ditto mark is blamed, and not a later cell that's properly quoted" {
+  file = "{heading}\n0.5,1,2,5,3,4,,,,,,,\"\n{good_row}\n0.5,1,3,6,4,5,,,,,,,\"rock\"\n"
+  expect parse_five(file) fails Mistake { line_number: 2, message }
+    and message.contains("line break")
+}
