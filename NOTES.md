@@ -19,7 +19,8 @@
    its tolerance. A kept reading was held to today's tolerance or a tighter one.
 6. When the survey ends, the current is off and every relay is open.
 7. A saved reading is never lost or altered, unless a tighter reading of the same combination replaces
-   it. A failed or interrupted write leaves the old file whole.
+   it. A failed or interrupted write leaves the old file whole. A resume never drops a reading that stands
+   on a line of the file with no warning.
 8. Rows that a resume passes over have no effect on what's measured, or on the table, the section or the
    watering list.
 
@@ -76,6 +77,7 @@
   file that can't be written, so the report is printed and the exit is 3.
 - In a saved file, cells may be quoted and numbers may have an exponent, as in `1E-06`. A row of 13 empty
   cells is a blank line. The `omitted` column is never read, and nor are an omission's other results.
+- A line break in a cell is an LF or a CR, and is refused even in a row that's otherwise blank.
 - A saved `ohms` with a seventh decimal that isn't 0 is refused, since no survey gives one, and rounding
   it would alter a saved reading.
 - A refusal's line number counts from the heading, even if blank lines come before it.

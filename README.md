@@ -125,7 +125,9 @@ The file may go through a spreadsheet, which can reorder its rows and add or dro
 is worked out again, and a row with empty `ohms` is an omission. The file is refused, with the line at
 fault, if it has the wrong heading, or a row with the wrong number of fields, another spacing, a
 combination that's repeated or that today's array and levels wouldn't plan even on 65,536 stakes, or a
-reading that no survey gives. That goes for rows beyond the last stake too.
+reading that no survey gives. A row is one line, so a cell that holds a line break is refused too, at the
+line where its row begins. Ditto marks (`"`) that are typed in a text editor can make one. All of that
+goes for rows beyond the last stake too.
 
 ## Site files
 

@@ -187,9 +187,18 @@ fn parse_row(cells: [Text], array: Array, levels: Level, spacing: F64) -> (Combi
   fail BadRow { message: "this combination isn't in today's plan" }
 }
 
+// CSV lets a quoted cell span lines, but then a stray quote could hide the rows after it.
+const spans_lines: Str = "a quote isn't closed on this line, and a cell can't hold a line break"
+
+const line_breaks = ascii_set("\r\n")
+
 // Moves on to the next row that isn't blank, and returns whether there's one.
 fn next_row(edit reader: csv.Reader) -> Bool {
   while reader.next() {
+    if reader.row.any(cell => cell.find_in(line_breaks) is not none) {
+      fail BadRow { message: spans_lines }
+    }
+
     if not is_blank(reader.row) { return true }
   }
 
@@ -252,13 +261,14 @@ pub fn parse(file: Str, array: Array, stakes: StakeCount, levels: Level, spacing
       }
     }
   } catch e {
-    fail match e {
-      BadRow(bad) => Mistake { line_number: reader.line - skipped, message: bad.message }
-      csv.ParseError(bad) => Mistake {
-        line_number: bad.line - skipped,
-        message: "{bad.kind.message()}",
-      }
+    // The reader's line is where the row begins.
+    message: Text = match e {
+      BadRow(bad) => bad.message
+      csv.ParseError(bad) if bad.line > reader.line => spans_lines
+      csv.ParseError(bad) => "{bad.kind.message()}"
     }
+
+    fail Mistake { line_number: reader.line - skipped, message }
   }
 
   contents.beyond.sort_by(((combination, _)) => (combination.level, combination.leftmost()))
