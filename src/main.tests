@@ -894,3 +894,33 @@ test "ditto marks don't hide a saved reading, even beyond the last stake" with s
     expect read_file("ditto.csv") == file
   })
 }
+
+test "a lone carriage return ends a site's line, and its comment" with scenarios {
+  with_tool(() => {
+    field = "stakes 4 # north\rspacing 2\rsoil 500\rnoise 0\rnatural 0\r"
+    expect run_command("-", input: field) == CommandResult {
+      stdout: """
+        Level     A     B     M     N     Time Current Gain Cycles      Ohms     Ohm-m
+            1     1     4     2     3  0:00:31   50 mA    1      3     39.79     500.0
+
+        Wenner section, with stakes 2 m apart. W marks one to water.
+
+            stake  1
+            depth  | | | |
+           1.04 m    ··
+
+        Ohm-m:  ·· 550.0 ░░ 605.0 ▒▒ 665.5 ▓▓ 732.0 ██   xx omitted
+
+        No stake needs watering.
+
+        1 planned, 1 read, 0 omitted.
+        It took 0:00:35, of which 0:00:30 was waiting for stakes to rest.
+        In the table's order, the waiting would have been about 0:00:30.
+
+        """,
+    }
+
+    expect run_command("-", input: "# north\rstakes 4\r\n\rsoil 500 # sand\nsoil 20\r")
+      == CommandResult { exit_code: 2, stderr: "wallsurvey: line 5: soil was already given\n" }
+  })
+}
