@@ -92,3 +92,40 @@ test "walls may touch on any side, and a number may be at either end of its rang
   expect parse("stakes 8\nspacing 0.01\nsoil 1000000000")
     == Site { stakes: 8, spacing: 0.01, soil_resistivity: 1.0e9 }
 }
+
+table Line | written: Str {
+  empty    | ""
+  spaces   | "  "
+  comment  | "# soil 7"
+  spacing  | "spacing 2"
+  soil     | "soil 500 # sand"
+  stake    | "stake 2 loose#"
+  wall     | "wall 1 2 0 1 9"
+  wrong    | "llama 3"
+}
+
+table LineEnd | written: Str {
+  lf          | "\n"
+  crlf        | "\r\n"
+  cr          | "\r"
+}
+
+type Answer = given(Site) | refused(Mistake)
+
+fn answer(text: Str) -> Answer {
+  Answer.given(parse(text)) catch e { :refused(e) }
+}
+
+test "a site, or its mistake, is the same whichever line ends it has" (
+  lines: List<(LineEnd, Line)>,
+) {
+  var mixed = "stakes 8 # north", plain = "stakes 8 # north"
+  for (end, line) in lines {
+    // After a CR, an LF is part of the same line end.
+    if not (mixed.ends_with("\r") and end == :lf) { plain.add("\n") }
+    mixed.add(end.written + line.written)
+    plain.add(line.written)
+  }
+
+  expect answer(mixed) == answer(plain)
+}
