@@ -23,6 +23,7 @@
    on a line of the file with no warning.
 8. Rows that a resume passes over have no effect on what's measured, or on the table, the section or the
    watering list.
+9. A site gives the same survey whichever line ends it has.
 
 ## Other rules
 - A stake rests for 30 seconds unless `--rest` says otherwise, and a contact test counts as carrying

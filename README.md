@@ -133,7 +133,8 @@ goes for rows beyond the last stake too.
 
 A site file describes what's simulated, and `-` reads one from standard input. The survey is told only
 the number of stakes and their spacing. `stakes` comes first, the rest is optional, and `#` starts a
-comment.
+comment. A line, and so a comment, ends with LF, CRLF or a lone CR. They may be mixed, and each counts once
+in a message's line number.
 
 | Line | Default | |
 |-|-|-|

@@ -99,8 +99,11 @@ fn begin(words: [Str]) -> Site {
 }
 
 pub fn parse(text: Str) -> Site {
+  // `lines` doesn't end a line at a lone CR.
+  with_line_feeds = text.replace("\r\n", "\n").replace("\r", "\n")
+
   var site: Site? = none, given = Set<Text>()
-  for index, line in text.trim_prefix("\u{feff}").lines() {
+  for index, line in with_line_feeds.trim_prefix("\u{feff}").lines() {
     words = line.cut('#').0.words().list()
     keyword = words.first() else continue
     {
