@@ -924,3 +924,59 @@ test "a lone carriage return ends a site's line, and its comment" with scenarios
       == CommandResult { exit_code: 2, stderr: "wallsurvey: line 5: soil was already given\n" }
   })
 }
+
+test "a note beside a reading is refused, even beyond the last stake" with scenarios {
+  (stakes, rows, line_number) = each(
+    (5, "0.5,1,2,5,3,4,2,50,1,3,31.831040,100.0,root under stake 2\n", 3),
+    (4, "0.5,1,2,5,3,4,,,,,,,on rock\n0.5,1,3,6,4,5,2,50,1,3,31.831040,100.0,doubtful\n", 4),
+  )
+  with_tool(() => {
+    file = heading + "0.5,1,1,4,2,3,2,50,1,3,31.831040,100.0,\n" + rows
+    write_file("note.csv", file)
+    expect run_command("- --resume note.csv", input: quiet(stakes)) == CommandResult {
+      exit_code: 2,
+      stderr: "wallsurvey: note.csv: line {line_number}: a reading's omitted cell must be empty, since the file keeps no notes\n",
+    }
+
+    expect read_file("note.csv") == file
+  })
+}
+
+test "white space isn't a note, and an omission's cell is replaced whatever it says"
+    with scenarios {
+  with_tool(() => {
+    write_file(
+      "fine.csv",
+      heading
+        + "0.5,1,1,4,2,3,2,50,1,3,31.831040,100.0,  \n"
+        + "0.5,1,2,5,3,4,,,,,,,\"clip broke, see \"\"day 2\"\"\"\n",
+    )
+    expect run_command("- --resume fine.csv", input: quiet(5)) == CommandResult {
+      stdout: """
+        Level     A     B     M     N     Time Current Gain Cycles      Ohms     Ohm-m
+            1     1     4     2     3     kept   50 mA    1      3     31.83     100.0
+            1     2     5     3     4  0:00:32   50 mA    1      3     31.83     100.0
+
+        Wenner section, with stakes 0.5 m apart. W marks one to water.
+
+            stake  1       5
+            depth  | | | | |
+           0.26 m    ····
+
+        Ohm-m:  ·· 110.0 ░░ 121.0 ▒▒ 133.1 ▓▓ 146.4 ██   xx omitted
+
+        No stake needs watering.
+
+        2 planned, 1 kept, 1 read, 0 omitted.
+        It took 0:00:35, of which 0:00:30 was waiting for stakes to rest.
+        In the table's order, the waiting would have been about 0:00:30.
+
+        """,
+    }
+
+    expect read_file("fine.csv")
+      == heading
+        + "0.5,1,1,4,2,3,2,50,1,3,31.831040,100.0,\n"
+        + "0.5,1,2,5,3,4,2,50,1,3,31.831040,100.0,\n"
+  })
+}
