@@ -275,3 +275,33 @@ test "a ditto mark is blamed, and not a later cell that's properly quoted" {
   expect parse_five(file) fails Mistake { line_number: 2, message }
     and message.contains("line break")
 }
+
+fn quoted(cell: Str) -> Text { "\"{cell.replace("\"", "\"\"")}\"" }
+
+// This leaves out `ohm_m`, which is worked out again and never read.
+test "a reading's row is refused if it has any text that a resume wouldn't write back" (
+  typed: Text,
+  is_beyond: Bool,
+) {
+  names = heading.split(',').list()
+  for column, name in names {
+    if name == "ohm_m" { continue }
+    var cells = "0.5,1,2,5,3,4,2,50,1,3,31.800000,99.90,".split(',').map(one => copy one)
+    cells[column] = quoted(typed)
+    file = "{heading}\n{cells.join(",")}\n"
+    contents = parse(file, :wenner, if is_beyond { 4 } else { 5 }, 8, 0.5) catch e {
+      expect e.line_number == 2
+      continue
+    }
+
+    entries = contents.saved.map((combination, reading) => Entry {
+      combination,
+      started: none,
+      outcome: :kept(reading),
+    })
+
+    written = csv.rows(text(survey_with(entries), contents, 0.5), ',')
+    expect typed.is_blank()
+      or (typed.to_float() is some(number) and written[1][column].to_float() == number)
+  }
+}
