@@ -1,6 +1,10 @@
 # Notes
 
 ## Open questions
+- Should text in a reading's `ohm_m` cell count as a note? One ticket says that a note beside a reading is
+  never dropped with no warning, but refuses only those in `omitted`. An earlier one says that `ohm_m` is
+  never read, and a spreadsheet may leave `#VALUE!` there. So a resume overwrites whatever is in `ohm_m`,
+  with no warning, as README.md says.
 - Should shortening a line ever delete readings? Its ticket says that the next resume doesn't meet a
   passed-over row again, but rule 7 says that no saved reading is lost, and a mistyped `stakes` would
   erase them for good. So only omissions are dropped. A passed-over reading stays in the file, and each
@@ -20,7 +24,7 @@
 6. When the survey ends, the current is off and every relay is open.
 7. A saved reading is never lost or altered, unless a tighter reading of the same combination replaces
    it. A failed or interrupted write leaves the old file whole. A resume never drops a reading that stands
-   on a line of the file with no warning.
+   on a line of the file, or a note in its `omitted` cell, with no warning.
 8. Rows that a resume passes over have no effect on what's measured, or on the table, the section or the
    watering list.
 9. A site gives the same survey whichever line ends it has.
@@ -77,7 +81,8 @@
 - If FILE is made or changed by something else during a survey, it's left as it is. That counts as a
   file that can't be written, so the report is printed and the exit is 3.
 - In a saved file, cells may be quoted and numbers may have an exponent, as in `1E-06`. A row of 13 empty
-  cells is a blank line. The `omitted` column is never read, and nor are an omission's other results.
+  cells is a blank line. An omission's reason and its other results are never read.
+- White space in a reading's `omitted` cell includes Unicode's, such as a no-break space, and isn't kept.
 - A line break in a cell is an LF or a CR, and is refused even in a row that's otherwise blank.
 - A saved `ohms` with a seventh decimal that isn't 0 is refused, since no survey gives one, and rounding
   it would alter a saved reading.

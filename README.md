@@ -129,6 +129,10 @@ reading that no survey gives. A row is one line, so a cell that holds a line bre
 line where its row begins. Ditto marks (`"`) that are typed in a text editor can make one. All of that
 goes for rows beyond the last stake too.
 
+**The file keeps no notes.** A reading's `omitted` cell must be empty, so a row that has `ohms` and anything
+but white space there is refused in the same way. An omission's cell is replaced, whatever it says, and so
+is `ohm_m`.
+
 ## Site files
 
 A site file describes what's simulated, and `-` reads one from standard input. The survey is told only

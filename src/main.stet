@@ -75,7 +75,7 @@ fn read_saved(file: cli.File, options: Options, stakes: plan.StakeCount, spacing
   snapshot = file_changes.snapshot(file.path()) catch e { fail BadInput { message: "{e}" } }
   bytes = snapshot.bytes else fail BadInput { message: "{io.error(file.path(), :missing)}" }
 
-  // Only the columns that aren't read can hold anything but ASCII.
+  // Only the cells that aren't kept can hold anything but ASCII.
   earlier = survey_file.parse(
     bytes.utf8_lossy(),
     options.array,

@@ -142,15 +142,22 @@ fn parse_micro_ohms(cell: Str) -> Int {
 
 // Returns none for an omission.
 fn parse_reading(cells: [Text]) -> Reading? {
-  [tolerance, milliamps, gain, cycles, ohms, ..] = cells else panic("a row has every column")
+  [tolerance, milliamps, gain, cycles, ohms, _, omitted] =
+    cells else panic("a row has every column")
   if ohms.is_empty() { return none }
-  Reading {
+  reading = Reading {
     tolerance: parse_count(tolerance, "a tolerance", 1, 100),
     current: parse_current(milliamps),
     gain: parse_gain(gain),
     cycles: parse_count(cycles, "a count of cycles", measure.agreeing_cycles, measure.max_cycles),
     micro_ohms: parse_micro_ohms(ohms),
   }
+
+  if not omitted.is_blank() {
+    fail BadRow { message: "a reading's omitted cell must be empty, since the file keeps no notes" }
+  }
+
+  reading
 }
 
 // A spreadsheet writes a row that was cleared as just its commas.

@@ -95,7 +95,8 @@ test "a file may have been through a spreadsheet" {
     with_cell("ohms", "31.8000000000000000000000000000"),
     with_cell("ohms", "3.18E+01"),
     with_cell("ohm_m", "#VALUE!"),
-    with_cell("omitted", "\"checked, and fine\""),
+    with_cell("ohm_m", "\"1,099.9\""),
+    with_cell("omitted", "\" \t\u{a0}\""),
   )
   expect parse_five(file) == Map.of_pairs([(first, good_reading)])
 }
@@ -135,6 +136,7 @@ test "a cell that no survey of this line gives is refused, with its line" {
     ("gain", "|0|2|4.5|1024", "gain"),
     ("cycles", "|2|13|3.5", "cycles"),
     ("ohms", " |0|-1|0.0000009|100000.000001|31.8000001|1e999|NaN|inf|x", "ohms"),
+    ("omitted", "x| 0 |\"checked, and fine\"|\"\"\"\"", "must be empty"),
     ("omitted", "a,b", "fields"),
     ("omitted", "\"open", "quote"),
   )
