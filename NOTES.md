@@ -5,10 +5,6 @@
   never dropped with no warning, but refuses only those in `omitted`. An earlier one says that `ohm_m` is
   never read, and a spreadsheet may leave `#VALUE!` there. So a resume overwrites whatever is in `ohm_m`,
   with no warning, as README.md says.
-- Should shortening a line ever delete readings? Its ticket says that the next resume doesn't meet a
-  passed-over row again, but rule 7 says that no saved reading is lost, and a mistyped `stakes` would
-  erase them for good. So only omissions are dropped. A passed-over reading stays in the file, and each
-  resume counts it again until it's deleted by hand.
 
 ## Rules that must always hold
 1. No stake is connected to the current source and the voltmeter together.
@@ -28,6 +24,8 @@
 8. Rows that a resume passes over have no effect on what's measured, or on the table, the section or the
    watering list.
 9. A site gives the same survey whichever line ends it has.
+10. Shortening a line never deletes a reading. One that's passed over stays in the file, and each resume
+    counts it again until it's deleted by hand or the line reaches it.
 
 ## Other rules
 - A stake rests for 30 seconds unless `--rest` says otherwise, and a contact test counts as carrying

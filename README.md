@@ -43,8 +43,9 @@ In the table's order, the waiting would have been about 0:24:27.
 
 Current passes from A to B, and the voltage is read from M to N. Stone resists more than soil, so the
 walls are the two solid bands. The section shows each reading where it was taken, and isn't an
-inversion, so a wall smears downward. Times are simulated, and the survey above runs in under a second.
-The last line assumes that every reading takes just three cycles, so it's too high on a noisy site.
+inversion, so a wall smears downward. A stone at the surface can look deep, and make real walls paler.
+Times are simulated, and the survey above runs in under a second. The last line assumes that every reading
+takes just three cycles, so it's too high on a noisy site.
 
 A reading is the mean of its last three cycles. Noisy ones can agree by luck, so all of its cycles so far
 also have to be close: the highest minus the lowest is at most five times the tolerance of the lowest,
@@ -103,11 +104,13 @@ In the table's order, the waiting would have been about 0:04:16.
 Every contact is tested afresh. A saved reading is kept if its tolerance is today's or tighter, and the
 rest of today's plan is surveyed. So you can add levels, add stakes at the far end, tighten the tolerance
 or delete a doubtful row. If a looser reading can't be replaced, the report shows today's omission, and
-the file still has the reading. The times cover only this run.
+the file still has the reading. The times cover only this run. A resume also keeps readings that were
+taken with a short rest, since the file doesn't record the rest.
 
 A line can be shortened too, but only at its far end, since stakes are numbered from the near one. Lower
-`stakes` in the site, and resume. The rows that need a stake beyond the last aren't surveyed, listed or
-drawn, and the report counts them, so that you notice a mistyped `stakes`.
+`stakes` in the site, and resume. The site's `stake` lines for the stakes that were pulled up must go too.
+The rows that need a stake beyond the last aren't surveyed, listed or drawn, and the report counts them,
+so that you notice a mistyped `stakes`.
 
 ```text
 2 planned, 1 kept, 1 read, 0 omitted.
@@ -180,7 +183,7 @@ Proved of the command line:
 - The table and the section are given the site's spacing. The Ohm-m and depths that they work out from
   it are only tested.
 
-Reading the options and the site, and their defaults, are only tested.
+Reading the options and the site, including its line ends, and their defaults, are only tested.
 
 Proved of the results:
 - The plan has every position of the array that fits on the line, down to the last level, once each and
@@ -218,8 +221,9 @@ Proved of the saved file:
 - Files are only changed by two library calls, which write all or nothing.
 
 Those proofs don't cover turning rows into readings and back. So it's only tested that every row of the
-old file is read, that a reading's numbers come back unchanged, and that a bad file is refused. So are
-the count and order of the rows that are passed over, and that the file is the one you named.
+old file is read, that a reading's numbers come back unchanged, and that a bad file is refused, such
+as one with a line break in a cell or a note beside a reading. So are the count and order of the rows that
+are passed over, and that the file is the one you named.
 
 That a full disk, a kill, a power cut or a second run at the same time loses no saved reading is only
 tested too. On a disk with no journal, such as FAT or exFAT, a power cut during the write can still lose

@@ -1,4 +1,6 @@
 # Reviews
+The owner has answered questions 1 to 11. Numbers 1, 3, 8 and 9 were mended, and the rest are settled as the
+program stands.
 
 ## 2027-01-07, at 11d39f6
 **No bug found.** Six things that could hurt a user are listed below, for the owner to decide.
