@@ -31,7 +31,8 @@
 - A stake rests for 30 seconds unless `--rest` says otherwise, and a contact test counts as carrying
   current.
 - A short rest gets no warning, though leftover voltage can then make cycles agree on a wrong value. With
-  `soil 20`, `contact 20000` and `--array schlumberger --rest 0`, a reading is 4% off at a tolerance of 2%.
+  `stakes 32`, `soil 20`, `contact 20000` and `--array schlumberger --rest 0`, a reading is 3% off at a
+  tolerance of 2%.
 - A survey takes every position of one standard array (Wenner, Schlumberger or dipole-dipole) down to a
   chosen level.
 - The plan has no cap. It takes about 250 bytes a combination, so every level of 65,536 stakes would
