@@ -1,11 +1,5 @@
 # Notes
 
-## Open questions
-- Should text in a reading's `ohm_m` cell count as a note? One ticket says that a note beside a reading is
-  never dropped with no warning, but refuses only those in `omitted`. An earlier one says that `ohm_m` is
-  never read, and a spreadsheet may leave `#VALUE!` there. So a resume overwrites whatever is in `ohm_m`,
-  with no warning, as README.md says.
-
 ## Rules that must always hold
 1. No stake is connected to the current source and the voltmeter together.
 2. No relay switches while current flows.
@@ -19,13 +13,12 @@
    its tolerance. A kept reading was held to today's tolerance or a tighter one.
 6. When the survey ends, the current is off and every relay is open.
 7. A saved reading is never lost or altered, unless a tighter reading of the same combination replaces
-   it. A failed or interrupted write leaves the old file whole. A resume never drops a reading that stands
-   on a line of the file, or a note in its `omitted` cell, with no warning.
+   it. That holds when the line is shortened, and when a write fails or is interrupted. A file is refused
+   if resuming it would drop a reading that stands on one of its lines, or a note in a reading's `omitted`
+   cell. `ohm_m` is never read, so whatever is typed there isn't a note, and is replaced.
 8. Rows that a resume passes over have no effect on what's measured, or on the table, the section or the
    watering list.
 9. A site gives the same survey whichever line ends it has.
-10. Shortening a line never deletes a reading. One that's passed over stays in the file, and each resume
-    counts it again until it's deleted by hand or the line reaches it.
 
 ## Other rules
 - A stake rests for 30 seconds unless `--rest` says otherwise, and a contact test counts as carrying
