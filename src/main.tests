@@ -60,8 +60,8 @@ test "every position is printed once, and counted, down to the level that was as
     field = "stakes {stakes}\nstake 5 loose\nstake 9 30000"
     stdout = run_command("- --array {array.name} --rest 5 {option}", input: field).stdout
     rows = printed_rows(stdout)
-    expect rows.map(row => (row.level, row.stakes)) == positions(array, stakes, levels)
-    expect rows.all(row => (row.seconds is none) == row.stakes.has(5))
+    expect rows.map(row => row.position) == positions(array, stakes, levels)
+    expect rows.all(row => (row.seconds is none) == row.position.stakes.has(5))
 
     taken = rows.count(row => row.ohm_meters is not none)
     expect stdout.contains("\n{rows.size} planned, {taken} read, {rows.size - taken} omitted.\n")
@@ -78,7 +78,7 @@ test "the printed times show the whole rest that was asked for" with scenarios {
     expect times.min() == rest + 3
     for earlier, source in rows {
       for later, probe in rows {
-        is_shared = probe.stakes[2..].any(stake => source.stakes[..2].has(stake))
+        is_shared = probe.position.stakes[2..].any(stake => source.position.stakes[..2].has(stake))
         if is_shared and times[later] > times[earlier] {
           expect times[later] - times[earlier] >= rest + 3
         }

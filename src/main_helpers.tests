@@ -3,6 +3,7 @@
 import server/scenarios { CommandResult }
 import ./plan
 
+// A site of 100 ohm-m with no noise and no natural voltage, and any more lines.
 pub fn quiet(stakes: Int, more: Str = "") -> Text { "stakes {stakes}\nnoise 0\nnatural 0\n{more}" }
 
 pub fn is_refused(result: CommandResult, words: Str) -> Bool {
@@ -11,19 +12,31 @@ pub fn is_refused(result: CommandResult, words: Str) -> Bool {
 
 pub fn whole(word: Str) -> Int { word.to_int() else panic("{word} isn't a whole number") }
 
-// Slides the array along the line at each level, and gives each position's level and its A, B, M
-// and N.
-pub fn positions(array: plan.Array, stakes: Int, levels: Int) -> List<(Int, List<Int>)> {
-  var found = List<(Int, List<Int>)>()
+// Combinations
+
+// `stakes` has A, B, M and N, numbered from 1.
+pub data Position { level: Int, stakes: List<Int> }
+
+// `left` is the number of the leftmost stake.
+pub fn position(array: plan.Array, left: Int, level: Int = 1) -> Position {
+  stakes: List<Int> = match array {
+    :wenner => [left, left + 3 * level, left + level, left + 2 * level]
+    :schlumberger => [left, left + 2 * level + 1, left + level, left + level + 1]
+    :dipole => [left + 1, left, left + level + 1, left + level + 2]
+  }
+
+  Position { level, stakes }
+}
+
+pub fn wenner(left: Int, level: Int = 1) -> Position { position(:wenner, left, level) }
+
+// Slides the array along the line at each level.
+pub fn positions(array: plan.Array, stakes: Int, levels: Int) -> List<Position> {
+  var found = List<Position>()
   for level in 1..=levels {
     for left in 1..=stakes {
-      four: List<Int> = match array {
-        :wenner => [left, left + 3 * level, left + level, left + 2 * level]
-        :schlumberger => [left, left + 2 * level + 1, left + level, left + level + 1]
-        :dipole => [left + 1, left, left + level + 1, left + level + 2]
-      }
-
-      if four.all(stake => stake <= stakes) { found.push((level, four)) }
+      one = position(array, left, level)
+      if one.stakes.all(stake => stake <= stakes) { found.push(one) }
     }
   }
 
@@ -33,7 +46,7 @@ pub fn positions(array: plan.Array, stakes: Int, levels: Int) -> List<(Int, List
 // Reading what was printed
 
 // `seconds` is none for a combination that wasn't tried, and `ohm_meters` for any omission.
-pub data PrintedRow { level: Int, stakes: List<Int>, seconds: Int?, ohm_meters: F64? }
+pub data PrintedRow { position: Position, seconds: Int?, ohm_meters: F64? }
 
 fn seconds_in(clock_time: Str) -> Int? {
   [hours, minutes, seconds] = clock_time.split(':').list() else return none
@@ -46,8 +59,7 @@ pub fn printed_rows(stdout: Str) -> List<PrintedRow> {
     is_omitted = words[6] == "omitted:"
     expect if is_omitted { words.size > 7 } else { words.size == 12 }
     PrintedRow {
-      level: whole(words[0]),
-      stakes: words[1..5].map(word => whole(word)),
+      position: Position { level: whole(words[0]), stakes: words[1..5].map(word => whole(word)) },
       seconds: seconds_in(words[5]),
       ohm_meters: if is_omitted { none } else { words[11].to_float() },
     }
@@ -57,3 +69,16 @@ pub fn printed_rows(stdout: Str) -> List<PrintedRow> {
 // The saved file
 
 pub const heading: Str = "spacing,level,a,b,m,n,tolerance,ma,gain,cycles,ohms,ohm_m,omitted\n"
+
+// The cells from `tolerance` to `ohm_m` that a quiet site gives on Wenner's first level.
+const quiet_cells: Str = "2,50,1,3,31.831040,100.0"
+
+fn first_cells(at: Position) -> Text {
+  "0.5,{at.level},{at.stakes.map(stake => "{stake}").join(",")}"
+}
+
+pub fn saved_reading(at: Position, cells: Str = quiet_cells, omitted: Str = "") -> Text {
+  "{first_cells(at)},{cells},{omitted}\n"
+}
+
+pub fn saved_omission(at: Position, reason: Str) -> Text { "{first_cells(at)},,,,,,,{reason}\n" }

@@ -1,7 +1,7 @@
 // Saves a survey and resumes it on three more days, while the line and the options change.
 import server/scenarios { CommandResult, read_file, run_command, write_file }
 import ./main { with_tool }
-import ./main_helpers { heading, positions, printed_rows, whole }
+import ./main_helpers { Position, heading, positions, printed_rows, whole }
 import ./plan
 
 // Gives each row's cells, without the heading.
@@ -69,8 +69,12 @@ test "no series of resumes loses a reading, or reports one that's too loose" (
 
       printed = printed_rows(result.stdout)
       wanted = positions(array, stakes, levels)
-      expect printed.map(row => (row.level, row.stakes)) == wanted
-      expect after.map(cells => (whole(cells[1]), cells[2..6].map(cell => whole(cell)))) == wanted
+      expect printed.map(row => row.position) == wanted
+      expect after.map(cells => Position {
+        level: whole(cells[1]),
+        stakes: cells[2..6].map(cell => whole(cell)),
+      }) == wanted
+
       expect result.exit_code == if printed.any(row => row.ohm_meters is not none) { 0 } else { 1 }
       for index, cells in after {
         earlier =

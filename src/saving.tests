@@ -4,7 +4,9 @@ import server/scenarios {
   write_file,
 }
 import ./main { with_tool }
-import ./main_helpers { heading, is_refused, quiet }
+import ./main_helpers {
+  heading, is_refused, position, quiet, saved_omission, saved_reading, wenner,
+}
 
 // Saving
 
@@ -37,17 +39,19 @@ test "a saved survey has its usual report, and a row in the file for each combin
         """,
     }
 
-    expect read_file("north.csv")
-      == heading
-        + "0.5,1,1,4,2,3,2,50,1,3,31.831040,100.0,\n"
-        + "0.5,1,2,5,3,4,,,,,,,stake 5 passed no current\n"
+    expect read_file("north.csv") == """
+      spacing,level,a,b,m,n,tolerance,ma,gain,cycles,ohms,ohm_m,omitted
+      0.5,1,1,4,2,3,2,50,1,3,31.831040,100.0,
+      0.5,1,2,5,3,4,,,,,,,stake 5 passed no current
+
+      """
   })
 }
 
 test "a survey with no readings is saved too" with scenarios {
   with_tool(() => {
     expect run_command("- --save dry.csv", input: "stakes 4\ncontact 80000").exit_code == 1
-    expect read_file("dry.csv") == heading + "0.5,1,1,4,2,3,,,,,,,stake 1 is too dry\n"
+    expect read_file("dry.csv") == heading + saved_omission(wenner(1), "stake 1 is too dry")
   })
 }
 
@@ -94,9 +98,7 @@ test "a resume reads what was omitted, and keeps a reading whose stake has come 
         """,
     }
 
-    finished = heading
-      + "0.5,1,1,4,2,3,2,50,1,3,31.831040,100.0,\n"
-      + "0.5,1,2,5,3,4,2,50,1,3,31.831040,100.0,\n"
+    finished = heading + saved_reading(wenner(1)) + saved_reading(wenner(2))
     expect read_file("north.csv") == finished
     expect run_command("- --resume north.csv", input: quiet(5, "stake 2 loose")) == CommandResult {
       stdout: """
@@ -161,9 +163,9 @@ test "a looser reading is taken again, and stays in the file if it can't be" wit
 
     expect read_file("south.csv")
       == heading
-        + "0.5,1,1,4,2,3,5,10,4,5,40.500000,127.2,\n"
-        + "0.5,1,2,5,3,4,1,20,4,4,70.100000,220.2,\n"
-        + "0.5,1,3,6,4,5,2,50,1,3,31.831040,100.0,\n"
+        + saved_reading(wenner(1), "5,10,4,5,40.500000,127.2")
+        + saved_reading(wenner(2), "1,20,4,4,70.100000,220.2")
+        + saved_reading(wenner(3))
     expect run_command("- --resume south.csv --tolerance 5", input: field) == CommandResult {
       stdout: """
         Level     A     B     M     N     Time Current Gain Cycles      Ohms     Ohm-m
@@ -203,7 +205,7 @@ test "a looser reading that stays in the file doesn't count toward exiting with 
 
 test "a resume can add a level, but can't drop one" with scenarios {
   with_tool(() => {
-    rows = [1, 2, 3, 4].map(a => "0.5,1,{a},{a + 3},{a + 1},{a + 2},2,50,1,3,31.831040,100.0,\n")
+    rows = [1, 2, 3, 4].map(left => saved_reading(wenner(left)))
     write_file("east.csv", heading + rows.join(""))
     expect run_command("- --resume east.csv --rest 120", input: quiet(7)) == CommandResult {
       stdout: """
@@ -318,10 +320,7 @@ test "omissions beyond the last stake are passed over, and aren't met again" wit
         """,
     }
 
-    expect read_file("ridge.csv")
-      == heading
-        + "0.5,1,1,4,2,3,2,50,1,3,31.831040,100.0,\n"
-        + "0.5,1,2,5,3,4,2,50,1,3,31.831040,100.0,\n"
+    expect read_file("ridge.csv") == heading + saved_reading(wenner(1)) + saved_reading(wenner(2))
     expect run_command("- --resume ridge.csv", input: quiet(5)) == CommandResult {
       stdout: """
         Level     A     B     M     N     Time Current Gain Cycles      Ohms     Ohm-m
@@ -385,8 +384,8 @@ test "a row at the far end of the longest line is passed over" with scenarios {
     write_file(
       "long.csv",
       heading
-        + "0.5,1,1,4,2,3,1,20,4,5,40.5,127.2,\n"
-        + "0.5,8,65519,65536,65527,65528,,,,,,,stake 65536 is too dry\n",
+        + saved_reading(wenner(1), "1,20,4,5,40.5,127.2")
+        + saved_omission(position(:schlumberger, 65_519, level: 8), "stake 65536 is too dry"),
     )
     expect run_command("- --array schlumberger --resume long.csv", input: quiet(4))
       == CommandResult {
@@ -416,19 +415,26 @@ test "a row at the far end of the longest line is passed over" with scenarios {
 
 test "another array, a deeper level and a repeat are refused beyond the last stake" with scenarios {
   (option, rows, words) = each(
-    ("", "0.5,2,1,6,3,4,,,,,,,stake 6 is too dry\n", "line 4: this combination isn't in"),
+    (
+      "",
+      saved_omission(position(:schlumberger, 1, level: 2), "stake 6 is too dry"),
+      "line 4: this combination isn't in",
+    ),
     (
       "--levels 1",
-      "0.5,1,3,6,4,5,,,,,,,stake 5 is too dry\n0.5,2,1,7,3,5,,,,,,,stake 5 is too dry\n",
+      saved_omission(wenner(3), "stake 5 is too dry")
+        + saved_omission(wenner(1, level: 2), "stake 5 is too dry"),
       "line 5: this combination isn't in",
     ),
-    ("", "0.5,1,2,5,3,4,,,,,,,stake 5 passed no current\n", "line 4: this combination was already"),
+    (
+      "",
+      saved_omission(wenner(2), "stake 5 passed no current"),
+      "line 4: this combination was already",
+    ),
   )
   with_tool(() => {
-    file = heading
-      + "0.5,1,1,4,2,3,2,50,1,3,31.831040,100.0,\n"
-      + "0.5,1,2,5,3,4,,,,,,,stake 5 is too dry\n"
-      + rows
+    file =
+      heading + saved_reading(wenner(1)) + saved_omission(wenner(2), "stake 5 is too dry") + rows
     write_file("line.csv", file)
     expect is_refused(run_command("- {option} --resume line.csv", input: quiet(4)), words)
     expect read_file("line.csv") == file
@@ -459,9 +465,9 @@ test "ditto marks don't hide a saved reading, even beyond the last stake" with s
   field = each(quiet(6, "stake 6 loose"), quiet(4))
   with_tool(() => {
     file = heading
-      + "0.5,1,1,4,2,3,2,50,1,3,31.831040,100.0,\n"
-      + "0.5,1,2,5,3,4,,,,,,,\"\n"
-      + "0.5,1,3,6,4,5,2,50,1,3,31.831040,100.0,\"\n"
+      + saved_reading(wenner(1))
+      + saved_omission(wenner(2), "\"")
+      + saved_reading(wenner(3), omitted: "\"")
     write_file("ditto.csv", file)
     expect run_command("- --resume ditto.csv", input: field) == CommandResult {
       exit_code: 2,
@@ -474,11 +480,11 @@ test "ditto marks don't hide a saved reading, even beyond the last stake" with s
 
 test "a note beside a reading is refused, even beyond the last stake" with scenarios {
   (stakes, rows, line_number) = each(
-    (5, "0.5,1,2,5,3,4,2,50,1,3,31.831040,100.0,root under stake 2\n", 3),
-    (4, "0.5,1,2,5,3,4,,,,,,,on rock\n0.5,1,3,6,4,5,2,50,1,3,31.831040,100.0,doubtful\n", 4),
+    (5, saved_reading(wenner(2), omitted: "root under stake 2"), 3),
+    (4, saved_omission(wenner(2), "on rock") + saved_reading(wenner(3), omitted: "doubtful"), 4),
   )
   with_tool(() => {
-    file = heading + "0.5,1,1,4,2,3,2,50,1,3,31.831040,100.0,\n" + rows
+    file = heading + saved_reading(wenner(1)) + rows
     write_file("note.csv", file)
     expect run_command("- --resume note.csv", input: quiet(stakes)) == CommandResult {
       exit_code: 2,
@@ -495,8 +501,8 @@ test "white space isn't a note, and an omission's cell is replaced whatever it s
     write_file(
       "fine.csv",
       heading
-        + "0.5,1,1,4,2,3,2,50,1,3,31.831040,100.0,  \n"
-        + "0.5,1,2,5,3,4,,,,,,,\"clip broke, see \"\"day 2\"\"\"\n",
+        + saved_reading(wenner(1), omitted: "  ")
+        + saved_omission(wenner(2), "\"clip broke, see \"\"day 2\"\"\""),
     )
     expect run_command("- --resume fine.csv", input: quiet(5)) == CommandResult {
       stdout: """
@@ -521,10 +527,7 @@ test "white space isn't a note, and an omission's cell is replaced whatever it s
         """,
     }
 
-    expect read_file("fine.csv")
-      == heading
-        + "0.5,1,1,4,2,3,2,50,1,3,31.831040,100.0,\n"
-        + "0.5,1,2,5,3,4,2,50,1,3,31.831040,100.0,\n"
+    expect read_file("fine.csv") == heading + saved_reading(wenner(1)) + saved_reading(wenner(2))
   })
 }
 
@@ -556,8 +559,8 @@ test "a resume that can't write leaves the old file whole, and still reports" wi
 test "a save or a resume that's interrupted leaves the old file or the new one" with scenarios {
   command = each("five --save new.csv", "five --resume north.csv", "five --resume longer.csv")
   with_tool(() => {
-    write_file("longer.csv", heading + "0.5,1,3,6,4,5,2,50,1,3,31.831040,100.0,\n")
-    write_file("north.csv", heading + "0.5,1,1,4,2,3,2,50,1,3,31.831040,100.0,\n")
+    write_file("longer.csv", heading + saved_reading(wenner(3)))
+    write_file("north.csv", heading + saved_reading(wenner(1)))
     check_all_or_nothing(command)
   })
 }
