@@ -1,7 +1,8 @@
 // These tests run the real main on a simulated machine. Those that are about the saved file are in
 // saving.tests and resume_series.tests.
 import server/scenarios { CommandResult, run_command }
-import ./main_helpers { positions, printed_rows, whole }
+import ./expected_report { Report, had_no_reading, omitted, succeeded, taken }
+import ./main_helpers { positions, printed_rows, wenner, whole }
 
 const courtyard: [u8] = embed "../sites/courtyard.site"
 
@@ -151,47 +152,22 @@ test "a tighter tolerance omits more of a noisy site, and 2% is the usual one" w
 test "a noisy reading is only given if all of its cycles were close" with scenarios {
   with_tool(() => {
     field = "stakes 4\nsoil 1\nnoise 2000\nnatural 0\n"
-    expect run_command("-", input: field + "seed 168\n") == CommandResult {
-      exit_code: 1,
-      stderr: "wallsurvey: no reading could be taken\n",
-      stdout: """
-        Level     A     B     M     N     Time Current Gain Cycles      Ohms     Ohm-m
-            1     1     4     2     3  0:00:31  omitted: no agreement in 12 cycles
+    expect run_command("-", input: field + "seed 168\n") == had_no_reading(Report {
+      rows: [omitted(wenner(1), "no agreement in 12 cycles", time: "0:00:31")],
+      counts: "1 planned, 0 read, 1 omitted",
+      took: "0:00:44",
+      waited: "0:00:30",
+    })
 
-        Wenner section, with stakes 0.5 m apart. W marks one to water.
-
-        There are no readings to draw.
-
-        No stake needs watering.
-
-        1 planned, 0 read, 1 omitted.
-        It took 0:00:44, of which 0:00:30 was waiting for stakes to rest.
-        In the table's order, the waiting would have been about 0:00:30.
-
-        """,
-    }
-
-    expect run_command("-", input: field + "seed 134\n") == CommandResult {
-      stdout: """
-        Level     A     B     M     N     Time Current Gain Cycles      Ohms     Ohm-m
-            1     1     4     2     3  0:00:31   50 mA  256      8    0.3328     1.046
-
-        Wenner section, with stakes 0.5 m apart. W marks one to water.
-
-            stake  1
-            depth  | | | |
-           0.26 m    ··
-
-        Ohm-m:  ·· 1.150 ░░ 1.265 ▒▒ 1.392 ▓▓ 1.531 ██   xx omitted
-
-        No stake needs watering.
-
-        1 planned, 1 read, 0 omitted.
-        It took 0:00:40, of which 0:00:30 was waiting for stakes to rest.
-        In the table's order, the waiting would have been about 0:00:30.
-
-        """,
-    }
+    expect run_command("-", input: field + "seed 134\n") == succeeded(Report {
+      rows: [taken(wenner(1), "0:00:31", "50 mA  256      8    0.3328     1.046")],
+      marks: "| | | |",
+      depths: ["0.26 m    ··"],
+      shade_limits: ["1.150", "1.265", "1.392", "1.531"],
+      counts: "1 planned, 1 read, 0 omitted",
+      took: "0:00:40",
+      waited: "0:00:30",
+    })
   })
 }
 
@@ -250,27 +226,16 @@ test "one reading is enough for exit code 0, and an empty site is refused" with 
 test "a lone carriage return ends a site's line, and its comment" with scenarios {
   with_tool(() => {
     field = "stakes 4 # north\rspacing 2\rsoil 500\rnoise 0\rnatural 0\r"
-    expect run_command("-", input: field) == CommandResult {
-      stdout: """
-        Level     A     B     M     N     Time Current Gain Cycles      Ohms     Ohm-m
-            1     1     4     2     3  0:00:31   50 mA    1      3     39.79     500.0
-
-        Wenner section, with stakes 2 m apart. W marks one to water.
-
-            stake  1
-            depth  | | | |
-           1.04 m    ··
-
-        Ohm-m:  ·· 550.0 ░░ 605.0 ▒▒ 665.5 ▓▓ 732.0 ██   xx omitted
-
-        No stake needs watering.
-
-        1 planned, 1 read, 0 omitted.
-        It took 0:00:35, of which 0:00:30 was waiting for stakes to rest.
-        In the table's order, the waiting would have been about 0:00:30.
-
-        """,
-    }
+    expect run_command("-", input: field) == succeeded(Report {
+      rows: [taken(wenner(1), "0:00:31", "50 mA    1      3     39.79     500.0")],
+      spacing: "2",
+      marks: "| | | |",
+      depths: ["1.04 m    ··"],
+      shade_limits: ["550.0", "605.0", "665.5", "732.0"],
+      counts: "1 planned, 1 read, 0 omitted",
+      took: "0:00:35",
+      waited: "0:00:30",
+    })
 
     expect run_command("-", input: "# north\rstakes 4\r\n\rsoil 500 # sand\nsoil 20\r")
       == CommandResult { exit_code: 2, stderr: "wallsurvey: line 5: soil was already given\n" }

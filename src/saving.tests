@@ -3,10 +3,32 @@ import server/scenarios {
   CommandResult, check_all_or_nothing, check_concurrent, read_file, run_command, set_disk_fault,
   write_file,
 }
+import ./expected_report { Report, had_no_reading, kept, no_contact, omitted, succeeded, taken }
 import ./main { with_tool }
 import ./main_helpers {
   heading, is_refused, position, quiet, saved_omission, saved_reading, wenner,
 }
+
+// A resume of five quiet stakes, whose file has the first reading and not the second.
+const second_is_read = Report {
+  rows: [kept(wenner(1)), taken(wenner(2), "0:00:32")],
+  marks: "| | | | |",
+  depths: ["0.26 m    ····"],
+  counts: "2 planned, 1 kept, 1 read, 0 omitted",
+  took: "0:00:35",
+  waited: "0:00:30",
+}
+
+// A resume of the same stakes, whose file has both readings.
+const both_are_kept = Report {
+  ..second_is_read,
+  rows: [kept(wenner(1)), kept(wenner(2))],
+  counts: "2 planned, 2 kept, 0 read, 0 omitted",
+  took: "0:00:02",
+  waited: "0:00:00",
+}
+
+const both_readings = heading + saved_reading(wenner(1)) + saved_reading(wenner(2))
 
 // Saving
 
@@ -15,29 +37,15 @@ test "a saved survey has its usual report, and a row in the file for each combin
   with_tool(() => {
     result = run_command("- --save north.csv", input: quiet(5, "stake 5 loose"))
     expect result == run_command("-", input: quiet(5, "stake 5 loose"))
-    expect result == CommandResult {
-      stdout: """
-        Level     A     B     M     N     Time Current Gain Cycles      Ohms     Ohm-m
-            1     1     4     2     3  0:00:32   50 mA    1      3     31.83     100.0
-            1     2     5     3     4        -  omitted: stake 5 passed no current
-
-        Wenner section, with stakes 0.5 m apart. W marks one to water.
-
-            stake  1       5
-            depth  | | | | W
-           0.26 m    ··xx
-
-        Ohm-m:  ·· 110.0 ░░ 121.0 ▒▒ 133.1 ▓▓ 146.4 ██   xx omitted
-
-        Water these stakes:
-          stake 5: no contact, so check its clip and push it in too
-
-        2 planned, 1 read, 1 omitted.
-        It took 0:00:35, of which 0:00:30 was waiting for stakes to rest.
-        In the table's order, the waiting would have been about 0:00:30.
-
-        """,
-    }
+    expect result == succeeded(Report {
+      rows: [taken(wenner(1), "0:00:32"), omitted(wenner(2), "stake 5 passed no current")],
+      marks: "| | | | W",
+      depths: ["0.26 m    ··xx"],
+      to_water: [no_contact(5)],
+      counts: "2 planned, 1 read, 1 omitted",
+      took: "0:00:35",
+      waited: "0:00:30",
+    })
 
     expect read_file("north.csv") == """
       spacing,level,a,b,m,n,tolerance,ma,gain,cycles,ohms,ohm_m,omitted
@@ -75,56 +83,11 @@ test "a resume reads what was omitted, and keeps a reading whose stake has come 
     with scenarios {
   with_tool(() => {
     _ = run_command("- --save north.csv", input: quiet(5, "stake 5 loose"))
-    expect run_command("- --resume north.csv", input: quiet(5)) == CommandResult {
-      stdout: """
-        Level     A     B     M     N     Time Current Gain Cycles      Ohms     Ohm-m
-            1     1     4     2     3     kept   50 mA    1      3     31.83     100.0
-            1     2     5     3     4  0:00:32   50 mA    1      3     31.83     100.0
-
-        Wenner section, with stakes 0.5 m apart. W marks one to water.
-
-            stake  1       5
-            depth  | | | | |
-           0.26 m    ····
-
-        Ohm-m:  ·· 110.0 ░░ 121.0 ▒▒ 133.1 ▓▓ 146.4 ██   xx omitted
-
-        No stake needs watering.
-
-        2 planned, 1 kept, 1 read, 0 omitted.
-        It took 0:00:35, of which 0:00:30 was waiting for stakes to rest.
-        In the table's order, the waiting would have been about 0:00:30.
-
-        """,
-    }
-
-    finished = heading + saved_reading(wenner(1)) + saved_reading(wenner(2))
-    expect read_file("north.csv") == finished
-    expect run_command("- --resume north.csv", input: quiet(5, "stake 2 loose")) == CommandResult {
-      stdout: """
-        Level     A     B     M     N     Time Current Gain Cycles      Ohms     Ohm-m
-            1     1     4     2     3     kept   50 mA    1      3     31.83     100.0
-            1     2     5     3     4     kept   50 mA    1      3     31.83     100.0
-
-        Wenner section, with stakes 0.5 m apart. W marks one to water.
-
-            stake  1       5
-            depth  | W | | |
-           0.26 m    ····
-
-        Ohm-m:  ·· 110.0 ░░ 121.0 ▒▒ 133.1 ▓▓ 146.4 ██   xx omitted
-
-        Water these stakes:
-          stake 2: no contact, so check its clip and push it in too
-
-        2 planned, 2 kept, 0 read, 0 omitted.
-        It took 0:00:02, of which 0:00:00 was waiting for stakes to rest.
-        In the table's order, the waiting would have been about 0:00:00.
-
-        """,
-    }
-
-    expect read_file("north.csv") == finished
+    expect run_command("- --resume north.csv", input: quiet(5)) == succeeded(second_is_read)
+    expect read_file("north.csv") == both_readings
+    expect run_command("- --resume north.csv", input: quiet(5, "stake 2 loose"))
+      == succeeded(Report { ..both_are_kept, marks: "| W | | |", to_water: [no_contact(2)] })
+    expect read_file("north.csv") == both_readings
   })
 }
 
@@ -136,60 +99,39 @@ test "a looser reading is taken again, and stays in the file if it can't be" wit
         + "0.5,1,1,4,2,3,5,10,4,5,40.5,127.2,\r\n\r\n0.50,1,2,5,3,4,1,20,4,4,70.1,999,",
     )
     field = quiet(6, "stake 1 loose")
-    expect run_command("- --resume south.csv", input: field) == CommandResult {
-      stdout: """
-        Level     A     B     M     N     Time Current Gain Cycles      Ohms     Ohm-m
-            1     1     4     2     3        -  omitted: stake 1 passed no current
-            1     2     5     3     4     kept   20 mA    4      4     70.10     220.2
-            1     3     6     4     5  0:00:32   50 mA    1      3     31.83     100.0
-
-        Wenner section, with stakes 0.5 m apart. W marks one to water.
-
-            stake  1       5
-            depth  W | | | | |
-           0.26 m    xx██··
-
-        Ohm-m:  ·· 117.1 ░░ 137.1 ▒▒ 160.6 ▓▓ 188.1 ██   xx omitted
-
-        Water these stakes:
-          stake 1: no contact, so check its clip and push it in too
-
-        3 planned, 1 kept, 1 read, 1 omitted.
-        It took 0:00:35, of which 0:00:30 was waiting for stakes to rest.
-        In the table's order, the waiting would have been about 0:00:30.
-
-        """,
-    }
+    expect run_command("- --resume south.csv", input: field) == succeeded(Report {
+      rows: [
+        omitted(wenner(1), "stake 1 passed no current"),
+        kept(wenner(2), "20 mA    4      4     70.10     220.2"),
+        taken(wenner(3), "0:00:32"),
+      ],
+      marks: "W | | | | |",
+      depths: ["0.26 m    xx██··"],
+      shade_limits: ["117.1", "137.1", "160.6", "188.1"],
+      to_water: [no_contact(1)],
+      counts: "3 planned, 1 kept, 1 read, 1 omitted",
+      took: "0:00:35",
+      waited: "0:00:30",
+    })
 
     expect read_file("south.csv")
       == heading
         + saved_reading(wenner(1), "5,10,4,5,40.500000,127.2")
         + saved_reading(wenner(2), "1,20,4,4,70.100000,220.2")
         + saved_reading(wenner(3))
-    expect run_command("- --resume south.csv --tolerance 5", input: field) == CommandResult {
-      stdout: """
-        Level     A     B     M     N     Time Current Gain Cycles      Ohms     Ohm-m
-            1     1     4     2     3     kept   10 mA    4      5     40.50     127.2
-            1     2     5     3     4     kept   20 mA    4      4     70.10     220.2
-            1     3     6     4     5     kept   50 mA    1      3     31.83     100.0
-
-        Wenner section, with stakes 0.5 m apart. W marks one to water.
-
-            stake  1       5
-            depth  W | | | | |
-           0.26 m    ░░██··
-
-        Ohm-m:  ·· 117.1 ░░ 137.1 ▒▒ 160.6 ▓▓ 188.1 ██   xx omitted
-
-        Water these stakes:
-          stake 1: no contact, so check its clip and push it in too
-
-        3 planned, 3 kept, 0 read, 0 omitted.
-        It took 0:00:02, of which 0:00:00 was waiting for stakes to rest.
-        In the table's order, the waiting would have been about 0:00:00.
-
-        """,
-    }
+    expect run_command("- --resume south.csv --tolerance 5", input: field) == succeeded(Report {
+      rows: [
+        kept(wenner(1), "10 mA    4      5     40.50     127.2"),
+        kept(wenner(2), "20 mA    4      4     70.10     220.2"),
+        kept(wenner(3)),
+      ],
+      marks: "W | | | | |",
+      depths: ["0.26 m    ░░██··"],
+      shade_limits: ["117.1", "137.1", "160.6", "188.1"],
+      to_water: [no_contact(1)],
+      counts: "3 planned, 3 kept, 0 read, 0 omitted",
+      took: "0:00:02",
+    })
   })
 }
 
@@ -207,32 +149,20 @@ test "a resume can add a level, but can't drop one" with scenarios {
   with_tool(() => {
     rows = [1, 2, 3, 4].map(left => saved_reading(wenner(left)))
     write_file("east.csv", heading + rows.join(""))
-    expect run_command("- --resume east.csv --rest 120", input: quiet(7)) == CommandResult {
-      stdout: """
-        Level     A     B     M     N     Time Current Gain Cycles      Ohms     Ohm-m
-            1     1     4     2     3     kept   50 mA    1      3     31.83     100.0
-            1     2     5     3     4     kept   50 mA    1      3     31.83     100.0
-            1     3     6     4     5     kept   50 mA    1      3     31.83     100.0
-            1     4     7     5     6     kept   50 mA    1      3     31.83     100.0
-            2     1     7     3     5  0:02:02   50 mA    4      3     15.92     100.0
-
-        Wenner section, with stakes 0.5 m apart. W marks one to water.
-
-            stake  1       5
-            depth  | | | | | | |
-           0.26 m    ········
-           0.52 m       ··
-
-        Ohm-m:  ·· 110.0 ░░ 121.0 ▒▒ 133.1 ▓▓ 146.4 ██   xx omitted
-
-        No stake needs watering.
-
-        5 planned, 4 kept, 1 read, 0 omitted.
-        It took 0:02:06, of which 0:02:00 was waiting for stakes to rest.
-        In the table's order, the waiting would have been about 0:02:00.
-
-        """,
-    }
+    expect run_command("- --resume east.csv --rest 120", input: quiet(7)) == succeeded(Report {
+      rows: [
+        kept(wenner(1)),
+        kept(wenner(2)),
+        kept(wenner(3)),
+        kept(wenner(4)),
+        taken(wenner(1, level: 2), "0:02:02", "50 mA    4      3     15.92     100.0"),
+      ],
+      marks: "| | | | | | |",
+      depths: ["0.26 m    ········", "0.52 m       ··"],
+      counts: "5 planned, 4 kept, 1 read, 0 omitted",
+      took: "0:02:06",
+      waited: "0:02:00",
+    })
 
     before = read_file("east.csv")
     expect run_command("- --resume east.csv --levels 1", input: quiet(7)) == CommandResult {
@@ -266,83 +196,26 @@ test "a resume is refused if its file can't be read, or with --save" with scenar
 test "omissions beyond the last stake are passed over, and aren't met again" with scenarios {
   with_tool(() => {
     rocky = quiet(7, "stake 5 loose\nstake 6 loose\nstake 7 loose")
-    expect run_command("- --save ridge.csv", input: rocky) == CommandResult {
-      stdout: """
-        Level     A     B     M     N     Time Current Gain Cycles      Ohms     Ohm-m
-            1     1     4     2     3  0:00:32   50 mA    1      3     31.83     100.0
-            1     2     5     3     4        -  omitted: stake 5 passed no current
-            1     3     6     4     5        -  omitted: stake 6 passed no current
-            1     4     7     5     6        -  omitted: stake 7 passed no current
-            2     1     7     3     5        -  omitted: stake 7 passed no current
+    expect run_command("- --save ridge.csv", input: rocky) == succeeded(Report {
+      rows: [
+        taken(wenner(1), "0:00:32"),
+        omitted(wenner(2), "stake 5 passed no current"),
+        omitted(wenner(3), "stake 6 passed no current"),
+        omitted(wenner(4), "stake 7 passed no current"),
+        omitted(wenner(1, level: 2), "stake 7 passed no current"),
+      ],
+      marks: "| | | | W W W",
+      depths: ["0.26 m    ··xxxxxx", "0.52 m       xx"],
+      to_water: [no_contact(5), no_contact(6), no_contact(7)],
+      counts: "5 planned, 1 read, 4 omitted",
+      took: "0:00:36",
+      waited: "0:00:29",
+    })
 
-        Wenner section, with stakes 0.5 m apart. W marks one to water.
-
-            stake  1       5
-            depth  | | | | W W W
-           0.26 m    ··xxxxxx
-           0.52 m       xx
-
-        Ohm-m:  ·· 110.0 ░░ 121.0 ▒▒ 133.1 ▓▓ 146.4 ██   xx omitted
-
-        Water these stakes:
-          stake 5: no contact, so check its clip and push it in too
-          stake 6: no contact, so check its clip and push it in too
-          stake 7: no contact, so check its clip and push it in too
-
-        5 planned, 1 read, 4 omitted.
-        It took 0:00:36, of which 0:00:29 was waiting for stakes to rest.
-        In the table's order, the waiting would have been about 0:00:29.
-
-        """,
-    }
-
-    expect run_command("- --resume ridge.csv", input: quiet(5)) == CommandResult {
-      stdout: """
-        Level     A     B     M     N     Time Current Gain Cycles      Ohms     Ohm-m
-            1     1     4     2     3     kept   50 mA    1      3     31.83     100.0
-            1     2     5     3     4  0:00:32   50 mA    1      3     31.83     100.0
-
-        Wenner section, with stakes 0.5 m apart. W marks one to water.
-
-            stake  1       5
-            depth  | | | | |
-           0.26 m    ····
-
-        Ohm-m:  ·· 110.0 ░░ 121.0 ▒▒ 133.1 ▓▓ 146.4 ██   xx omitted
-
-        No stake needs watering.
-
-        2 planned, 1 kept, 1 read, 0 omitted.
-        Passed over 3 of the file's rows, beyond stake 5.
-        It took 0:00:35, of which 0:00:30 was waiting for stakes to rest.
-        In the table's order, the waiting would have been about 0:00:30.
-
-        """,
-    }
-
-    expect read_file("ridge.csv") == heading + saved_reading(wenner(1)) + saved_reading(wenner(2))
-    expect run_command("- --resume ridge.csv", input: quiet(5)) == CommandResult {
-      stdout: """
-        Level     A     B     M     N     Time Current Gain Cycles      Ohms     Ohm-m
-            1     1     4     2     3     kept   50 mA    1      3     31.83     100.0
-            1     2     5     3     4     kept   50 mA    1      3     31.83     100.0
-
-        Wenner section, with stakes 0.5 m apart. W marks one to water.
-
-            stake  1       5
-            depth  | | | | |
-           0.26 m    ····
-
-        Ohm-m:  ·· 110.0 ░░ 121.0 ▒▒ 133.1 ▓▓ 146.4 ██   xx omitted
-
-        No stake needs watering.
-
-        2 planned, 2 kept, 0 read, 0 omitted.
-        It took 0:00:02, of which 0:00:00 was waiting for stakes to rest.
-        In the table's order, the waiting would have been about 0:00:00.
-
-        """,
-    }
+    expect run_command("- --resume ridge.csv", input: quiet(5))
+      == succeeded(Report { ..second_is_read, passed_over: "3 of the file's rows, beyond stake 5" })
+    expect read_file("ridge.csv") == both_readings
+    expect run_command("- --resume ridge.csv", input: quiet(5)) == succeeded(both_are_kept)
   })
 }
 
@@ -355,27 +228,15 @@ test "blank lines aren't counted as passed over, and no reading still exits with
         + "0.50,1,3,2,4,5,,,,,,,stake 5 is too dry\r\n",
     )
     field = quiet(4, "stake 1 loose")
-    expect run_command("- --array dipole --resume gate.csv", input: field) == CommandResult {
-      exit_code: 1,
-      stderr: "wallsurvey: no reading could be taken\n",
-      stdout: """
-        Level     A     B     M     N     Time Current Gain Cycles      Ohms     Ohm-m
-            1     2     1     3     4        -  omitted: stake 1 passed no current
-
-        Dipole-dipole section, with stakes 0.5 m apart. W marks one to water.
-
-        There are no readings to draw.
-
-        Water these stakes:
-          stake 1: no contact, so check its clip and push it in too
-
-        1 planned, 0 kept, 0 read, 1 omitted.
-        Passed over 2 of the file's rows, beyond stake 4.
-        It took 0:00:01, of which 0:00:00 was waiting for stakes to rest.
-        In the table's order, the waiting would have been about 0:00:00.
-
-        """,
-    }
+    expect run_command("- --array dipole --resume gate.csv", input: field)
+      == had_no_reading(Report {
+        rows: [omitted(position(:dipole, 1), "stake 1 passed no current")],
+        array: "Dipole-dipole",
+        to_water: [no_contact(1)],
+        counts: "1 planned, 0 kept, 0 read, 1 omitted",
+        passed_over: "2 of the file's rows, beyond stake 4",
+        took: "0:00:01",
+      })
   })
 }
 
@@ -388,28 +249,16 @@ test "a row at the far end of the longest line is passed over" with scenarios {
         + saved_omission(position(:schlumberger, 65_519, level: 8), "stake 65536 is too dry"),
     )
     expect run_command("- --array schlumberger --resume long.csv", input: quiet(4))
-      == CommandResult {
-        stdout: """
-          Level     A     B     M     N     Time Current Gain Cycles      Ohms     Ohm-m
-              1     1     4     2     3     kept   20 mA    4      5     40.50     127.2
-
-          Schlumberger section, with stakes 0.5 m apart. W marks one to water.
-
-              stake  1
-              depth  | | | |
-             0.26 m    ··
-
-          Ohm-m:  ·· 140.0 ░░ 154.0 ▒▒ 169.3 ▓▓ 186.3 ██   xx omitted
-
-          No stake needs watering.
-
-          1 planned, 1 kept, 0 read, 0 omitted.
-          Passed over 1 of the file's rows, beyond stake 4.
-          It took 0:00:01, of which 0:00:00 was waiting for stakes to rest.
-          In the table's order, the waiting would have been about 0:00:00.
-
-          """,
-      }
+      == succeeded(Report {
+        rows: [kept(wenner(1), "20 mA    4      5     40.50     127.2")],
+        array: "Schlumberger",
+        marks: "| | | |",
+        depths: ["0.26 m    ··"],
+        shade_limits: ["140.0", "154.0", "169.3", "186.3"],
+        counts: "1 planned, 1 kept, 0 read, 0 omitted",
+        passed_over: "1 of the file's rows, beyond stake 4",
+        took: "0:00:01",
+      })
   })
 }
 
@@ -504,30 +353,8 @@ test "white space isn't a note, and an omission's cell is replaced whatever it s
         + saved_reading(wenner(1), omitted: "  ")
         + saved_omission(wenner(2), "\"clip broke, see \"\"day 2\"\"\""),
     )
-    expect run_command("- --resume fine.csv", input: quiet(5)) == CommandResult {
-      stdout: """
-        Level     A     B     M     N     Time Current Gain Cycles      Ohms     Ohm-m
-            1     1     4     2     3     kept   50 mA    1      3     31.83     100.0
-            1     2     5     3     4  0:00:32   50 mA    1      3     31.83     100.0
-
-        Wenner section, with stakes 0.5 m apart. W marks one to water.
-
-            stake  1       5
-            depth  | | | | |
-           0.26 m    ····
-
-        Ohm-m:  ·· 110.0 ░░ 121.0 ▒▒ 133.1 ▓▓ 146.4 ██   xx omitted
-
-        No stake needs watering.
-
-        2 planned, 1 kept, 1 read, 0 omitted.
-        It took 0:00:35, of which 0:00:30 was waiting for stakes to rest.
-        In the table's order, the waiting would have been about 0:00:30.
-
-        """,
-    }
-
-    expect read_file("fine.csv") == heading + saved_reading(wenner(1)) + saved_reading(wenner(2))
+    expect run_command("- --resume fine.csv", input: quiet(5)) == succeeded(second_is_read)
+    expect read_file("fine.csv") == both_readings
   })
 }
 
