@@ -46,7 +46,7 @@ pub fn positions(array: plan.Array, stakes: Int, levels: Int) -> List<Position> 
 // Reading what was printed
 
 // `seconds` is none for a combination that wasn't tried, and `ohm_meters` for any omission.
-pub data PrintedRow { position: Position, seconds: Int?, ohm_meters: F64? }
+pub data PrintedRow { position: Position, is_kept: Bool, seconds: Int?, ohm_meters: F64? }
 
 fn seconds_in(clock_time: Str) -> Int? {
   [hours, minutes, seconds] = clock_time.split(':').list() else return none
@@ -60,6 +60,7 @@ pub fn printed_rows(stdout: Str) -> List<PrintedRow> {
     expect if is_omitted { words.size > 7 } else { words.size == 12 }
     PrintedRow {
       position: Position { level: whole(words[0]), stakes: words[1..5].map(word => whole(word)) },
+      is_kept: words[5] == "kept",
       seconds: seconds_in(words[5]),
       ohm_meters: if is_omitted { none } else { words[11].to_float() },
     }
