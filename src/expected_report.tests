@@ -12,6 +12,7 @@ pub data Report {
   depths: List<Text> = [],  // the section's rows, if there's a reading to draw
   shade_limits: List<Text> = ["110.0", "121.0", "133.1", "146.4"],
   to_water: List<Text> = [],
+  has_good_stake: Bool = true,
   counts: Text,
   passed_over: Text? = none,
   took: Text,
@@ -53,7 +54,9 @@ fn Report.picture(self) -> Text {
 
 fn Report.watering(self) -> Text {
   if @to_water.is_empty() { return "No stake needs watering.\n" }
-  "Water these stakes:\n" + as_lines(@to_water, "  ")
+  list = "Water these stakes:\n" + as_lines(@to_water, "  ")
+  if @has_good_stake { return list }
+  list + "With no good stake to test against, some may be better than they look.\n"
 }
 
 fn Report.summary(self) -> Text {

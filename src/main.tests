@@ -2,7 +2,7 @@
 // saving.tests and resume_series.tests.
 import server/scenarios { CommandResult, run_command }
 import ./expected_report { Report, had_no_reading, omitted, succeeded, taken }
-import ./main_helpers { positions, printed_rows, wenner, whole }
+import ./main_helpers { position, positions, printed_rows, quiet, wenner, whole }
 
 const courtyard: [u8] = embed "../sites/courtyard.site"
 
@@ -127,6 +127,39 @@ test "a survey with no readings says why, and exits with 1" with scenarios {
   })
 }
 
+test "a dry stake is still used, and is listed for watering" with scenarios {
+  with_tool(() => {
+    expect run_command("- --array dipole", input: quiet(4, "stake 2 9000")) == succeeded(Report {
+      rows: [taken(position(:dipole, 1), "0:00:31", "10 mA   16      3     10.61     100.0")],
+      array: "Dipole-dipole",
+      marks: "| W | |",
+      depths: ["0.21 m    ··"],
+      to_water: ["stake 2: dry, about 9 kΩ"],
+      counts: "1 planned, 1 read, 0 omitted",
+      took: "0:00:35",
+      waited: "0:00:30",
+    })
+  })
+}
+
+test "with no good stake, the worst is blamed and the list has a warning" with scenarios {
+  with_tool(() => {
+    field = quiet(4, "stake 1 80000\nstake 2 80000\nstake 3 90000\nstake 4 80000")
+    expect run_command("-", input: field) == had_no_reading(Report {
+      rows: [omitted(wenner(1), "stake 3 is too dry")],
+      to_water: [
+        "stake 1: too dry to use, about 108 kΩ",
+        "stake 2: too dry to use, about 108 kΩ",
+        "stake 3: too dry to use, about 117 kΩ",
+        "stake 4: too dry to use, about 108 kΩ",
+      ],
+      has_good_stake: false,
+      counts: "1 planned, 0 read, 1 omitted",
+      took: "0:00:03",
+    })
+  })
+}
+
 test "four watered stakes on a parched line give their reading" with scenarios {
   with_tool(() => {
     watered = [6, 11, 16, 21].map(stake => "stake {stake} 1000\n").join("")
@@ -205,6 +238,16 @@ test "a wrong site or option is refused" with scenarios {
     expect run_command("five --tolerance 0").exit_code == 2
     expect run_command("five --tolerance 101").exit_code == 2
     expect run_command("five --array pole").exit_code == 2
+  })
+}
+
+test "walls may touch, but one that overlaps another is refused" with scenarios {
+  with_tool(() => {
+    field = "stakes 8\nwall 1 2 0.5 1 900\nwall 2 3 0.5 1 900\nwall 2.5 4 0.9 2 900\n"
+    expect run_command("-", input: field) == CommandResult {
+      exit_code: 2,
+      stderr: "wallsurvey: line 4: this wall overlaps an earlier one\n",
+    }
   })
 }
 

@@ -219,6 +219,46 @@ test "omissions beyond the last stake are passed over, and aren't met again" wit
   })
 }
 
+test "a reading that's passed over stays in the file, and is kept once the line reaches it"
+    with scenarios {
+  with_tool(() => {
+    far = saved_reading(wenner(2), "1,20,4,4,70.1,220.2")
+    write_file("far.csv", heading + far + saved_reading(wenner(1), "2,10,4,5,4.05E+01,#VALUE!"))
+    near_row = kept(wenner(1), "10 mA    4      5     40.50     127.2")
+    expect run_command("- --resume far.csv", input: quiet(4)) == succeeded(Report {
+      rows: [near_row],
+      marks: "| | | |",
+      depths: ["0.26 m    ··"],
+      shade_limits: ["140.0", "154.0", "169.3", "186.3"],
+      counts: "1 planned, 1 kept, 0 read, 0 omitted",
+      passed_over: "1 of the file's rows, beyond stake 4",
+      took: "0:00:01",
+    })
+
+    rewritten = heading
+      + saved_reading(wenner(1), "2,10,4,5,40.500000,127.2")
+      + saved_reading(wenner(2), "1,20,4,4,70.100000,220.2")
+    expect read_file("far.csv") == rewritten
+    expect run_command("- --resume far.csv", input: quiet(6)) == succeeded(Report {
+      rows: [
+        near_row,
+        kept(wenner(2), "20 mA    4      4     70.10     220.2"),
+        taken(wenner(3), "0:00:32"),
+      ],
+      marks: "| | | | | |",
+      depths: ["0.26 m    ░░██··"],
+      shade_limits: ["117.1", "137.1", "160.6", "188.1"],
+      counts: "3 planned, 2 kept, 1 read, 0 omitted",
+      took: "0:00:35",
+      waited: "0:00:30",
+    })
+
+    expect is_refused(run_command("- --resume far.csv --save new.csv", input: quiet(6)), "together")
+    expect read_file("far.csv") == rewritten + saved_reading(wenner(3))
+    expect read_file("new.csv") is none
+  })
+}
+
 test "blank lines aren't counted as passed over, and no reading still exits with 1" with scenarios {
   with_tool(() => {
     write_file(
@@ -310,6 +350,15 @@ test "a mistyped number of stakes loses no reading" with scenarios {
 
 // Files that were edited by hand
 
+test "a reading with a seventh decimal is refused" with scenarios {
+  with_tool(() => {
+    file = heading + saved_reading(wenner(1), "2,50,1,3,31.8310401,100.0")
+    write_file("fine.csv", file)
+    expect is_refused(run_command("- --resume fine.csv", input: quiet(4)), "line 2: expected ohms")
+    expect read_file("fine.csv") == file
+  })
+}
+
 test "ditto marks don't hide a saved reading, even beyond the last stake" with scenarios {
   field = each(quiet(6, "stake 6 loose"), quiet(4))
   with_tool(() => {
@@ -368,6 +417,23 @@ test "a survey that can't be saved is still reported, and exits with 3" with sce
     expect result.exit_code == 3 and result.stdout == run_command("-", input: field).stdout
     expect result.stderr.contains("couldn't be saved: \"north.csv\"")
     expect read_file("north.csv") is none
+  })
+}
+
+test "a save into a missing folder makes no file, and still reports" with scenarios {
+  with_tool(() => {
+    report = Report {
+      rows: [taken(wenner(1), "0:00:31")],
+      marks: "| | | |",
+      depths: ["0.26 m    ··"],
+      counts: "1 planned, 1 read, 0 omitted",
+      took: "0:00:35",
+      waited: "0:00:30",
+    }
+
+    result = run_command("- --save nowhere/line.csv", input: quiet(4))
+    expect result.exit_code == 3 and result.stdout == report.text()
+    expect result.stderr.contains("couldn't be saved") and read_file("nowhere/line.csv") is none
   })
 }
 
