@@ -1,3 +1,5 @@
+import ./samples
+
 test "figures have four digits" {
   expect [0.000123, 0.5, 9.9996, 31.831, 999.4, 999.6, 123456.7].map(value => figure(value))
     == ["0.000123", "0.5000", "10.00", "31.83", "999.4", "1000", "123457"]
@@ -6,33 +8,7 @@ test "figures have four digits" {
 expect clock_time(3_599_500) == "1:00:00" and clock_time(61_499) == "0:01:01"
 
 test "each outcome has its row" {
-  combination = Combination { level: 1, a: 0, m: 1, n: 2, b: 3 }
-  reading = measure.Reading {
-    micro_ohms: 15_915_494,
-    current: :ua200,
-    gain: :x256,
-    cycles: 4,
-    tolerance: 2,
-  }
-
-  var entries: List<Entry> = [
-    Entry { combination, started: 65_000, outcome: :reading(reading) },
-    Entry { combination, started: none, outcome: :kept(reading) },
-    Entry { combination, started: none, outcome: :bad_contact(1) },
-    Entry { combination, started: none, outcome: :bad_contact(2) },
-  ]
-  for omission in Omission.all {
-    entries.push(Entry { combination, started: 0, outcome: :omitted(omission) })
-  }
-
-  done = Survey {
-    contacts: [:good(1), :loose, :too_dry(60_000), :good(1)],
-    entries,
-    finished: 0,
-    waited: 0,
-    unordered_waiting: 0,
-  }
-
+  done = samples.survey_of_each_outcome()
   expect readings(done, 1.0) == """
     Level     A     B     M     N     Time Current Gain Cycles      Ohms     Ohm-m
         1     1     4     2     3  0:01:05  0.2 mA  256      4     15.92     100.0

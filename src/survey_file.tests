@@ -1,37 +1,9 @@
-import ./measure { Omission }
-
-const first = Combination { level: 1, a: 0, m: 1, n: 2, b: 3 }
-
-fn survey_with(entries: [Entry]) -> Survey {
-  Survey {
-    contacts: [:good(1), :loose, :too_dry(60_000), :good(1)],
-    entries: copy entries,
-    finished: 0,
-    waited: 0,
-    unordered_waiting: 0,
-  }
-}
+import ./samples { first_position, patchy_survey }
 
 test "each outcome has its row" {
-  reading = Reading {
-    micro_ohms: 15_915_400,
-    current: :ua200,
-    gain: :x256,
-    cycles: 4,
-    tolerance: 7,
-  }
-
-  var entries: List<Entry> = [
-    Entry { combination: first, started: 65_000, outcome: :reading(reading) },
-    Entry { combination: first, started: none, outcome: :bad_contact(1) },
-    Entry { combination: first, started: none, outcome: :bad_contact(2) },
-  ]
-  for omission in Omission.all {
-    entries.push(Entry { combination: first, started: 0, outcome: :omitted(omission) })
-  }
-
-  expect text(survey_with(entries), Contents {}, 1.0) == """
+  expect text(samples.survey_of_each_outcome(), Contents {}, 1.0) == """
     spacing,level,a,b,m,n,tolerance,ma,gain,cycles,ohms,ohm_m,omitted
+    1,1,1,4,2,3,7,0.2,256,4,15.915400,100.0,
     1,1,1,4,2,3,7,0.2,256,4,15.915400,100.0,
     1,1,1,4,2,3,,,,,,,stake 2 passed no current
     1,1,1,4,2,3,,,,,,,stake 3 is too dry
@@ -58,7 +30,7 @@ test "any reading comes back just as it was saved" (
 ) {
   reading = Reading { micro_ohms, current, gain, cycles, tolerance }
   planned = plan.combinations(:wenner, 5, 8)
-  done = survey_with([
+  done = patchy_survey([
     Entry { combination: planned[0], started: none, outcome: :bad_contact(1) },
     Entry { combination: planned[1], started: 0, outcome: :reading(reading) },
   ])
@@ -78,11 +50,15 @@ const good_reading = Reading {
   tolerance: 2,
 }
 
+fn replace_cell(line: Str, column: Str, cell: Str) -> Text {
+  var cells = line.split(',').map(one => copy one)
+  cells[heading.split(',').list().find(column) else panic("no such column")] = cell
+  cells.join(",")
+}
+
 // Returns a file whose line 3 is `good_row`, with one cell changed.
 fn with_cell(column: Str, cell: Str) -> Text {
-  var cells = good_row.split(',').map(one => copy one)
-  cells[heading.split(',').list().find(column) else panic("no such column")] = cell
-  "{heading}\n0.5,1,2,5,3,4,,,,,,,stake 5 is too dry\n{cells.join(",")}\n"
+  "{heading}\n0.5,1,2,5,3,4,,,,,,,stake 5 is too dry\n{replace_cell(good_row, column, cell)}\n"
 }
 
 test "a file may have been through a spreadsheet" {
@@ -98,7 +74,7 @@ test "a file may have been through a spreadsheet" {
     with_cell("ohm_m", "\"1,099.9\""),
     with_cell("omitted", "\" \t\u{a0}\""),
   )
-  expect parse_five(file) == Map.of_pairs([(first, good_reading)])
+  expect parse_five(file) == Map.of_pairs([(first_position, good_reading)])
 }
 
 test "a row with empty ohms is an omission, whatever else it has" {
@@ -120,7 +96,7 @@ test "the ends of each range are accepted" {
     ("ohms", "1E-06"),
     ("ohms", "100000"),
   )
-  expect parse_five(with_cell(column, cell)).has(first)
+  expect parse_five(with_cell(column, cell)).has(first_position)
 }
 
 test "a cell that no survey of this line gives is refused, with its line" {
@@ -285,12 +261,10 @@ test "a reading's row is refused if it has any text that a resume wouldn't write
   typed: Text,
   is_beyond: Bool,
 ) {
-  names = heading.split(',').list()
-  for column, name in names {
+  on_stakes_2_to_5 = "0.5,1,2,5,3,4,2,50,1,3,31.800000,99.90,"
+  for column, name in heading.split(',').list() {
     if name == "ohm_m" { continue }
-    var cells = "0.5,1,2,5,3,4,2,50,1,3,31.800000,99.90,".split(',').map(one => copy one)
-    cells[column] = quoted(typed)
-    file = "{heading}\n{cells.join(",")}\n"
+    file = "{heading}\n{replace_cell(on_stakes_2_to_5, name, quoted(typed))}\n"
     contents = parse(file, :wenner, if is_beyond { 4 } else { 5 }, 8, 0.5) catch e {
       expect e.line_number == 2
       continue
@@ -302,7 +276,7 @@ test "a reading's row is refused if it has any text that a resume wouldn't write
       outcome: :kept(reading),
     })
 
-    written = csv.rows(text(survey_with(entries), contents, 0.5), ',')
+    written = csv.rows(text(patchy_survey(entries), contents, 0.5), ',')
     expect typed.is_blank()
       or (typed.to_float() is some(number) and written[1][column].to_float() == number)
   }

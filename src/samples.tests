@@ -1,0 +1,42 @@
+// Values that several modules' tests start from.
+import ./measure { Omission, Reading }
+import ./plan { Combination }
+import ./survey { Entry, Survey }
+
+// Wenner's first position, on stakes 1 to 4.
+pub const first_position = Combination { level: 1, a: 0, m: 1, n: 2, b: 3 }
+
+// A survey of four stakes, of which the second is loose and the third is too dry.
+pub fn patchy_survey(entries: [Entry]) -> Survey {
+  Survey {
+    contacts: [:good(1), :loose, :too_dry(60_000), :good(1)],
+    entries: copy entries,
+    finished: 0,
+    waited: 0,
+    unordered_waiting: 0,
+  }
+}
+
+// Has an entry for each outcome, all of them in the first position.
+pub fn survey_of_each_outcome() -> Survey {
+  combination = first_position
+  reading = Reading {
+    micro_ohms: 15_915_400,
+    current: :ua200,
+    gain: :x256,
+    cycles: 4,
+    tolerance: 7,
+  }
+
+  var entries: List<Entry> = [
+    Entry { combination, started: 65_000, outcome: :reading(reading) },
+    Entry { combination, started: none, outcome: :kept(reading) },
+    Entry { combination, started: none, outcome: :bad_contact(1) },
+    Entry { combination, started: none, outcome: :bad_contact(2) },
+  ]
+  for omission in Omission.all {
+    entries.push(Entry { combination, started: 0, outcome: :omitted(omission) })
+  }
+
+  patchy_survey(entries)
+}
