@@ -1,4 +1,5 @@
 import ./instrument { Instrument }
+import ./samples { Soil }
 import ./simulator { Simulator }
 import ./site { Site }
 
@@ -9,7 +10,7 @@ fn contacts_of(ohms: [F64]) -> List<Contact> {
   with Instrument = Simulator(field, 1000) { test_all(edit driver) }
 }
 
-const loose = F64.infinity()
+const loose = Soil.loose.ohms
 
 test "each limit belongs to the better kind" {
   expect judge(SourceOutput { microamps: 1000, millivolts: 5000 }) == :good(5000)
@@ -68,16 +69,6 @@ test "no stake looks better than it is, or worse than its neighbors explain" (va
   for stake, value in values {
     expect value <= contacts[stake].rank() <= value + worst / 8 + 1
   }
-}
-
-table Soil  | ohms: F64 {
-  watered   | 800.0
-  damp      | 4400.0
-  dry       | 8000.0
-  very_dry  | 45_000.0
-  parched   | 500_000.0
-  dust      | 1.0e7
-  unclipped | F64.infinity()
 }
 
 // The line has one soil at its left end and another along the rest, where three odd stakes stand.

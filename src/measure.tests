@@ -1,16 +1,19 @@
 import ./ground
 import ./instrument { Instrument }
+import ./samples { first_position }
 import ./simulator { Simulator }
 import ./site { Site }
 
-const wenner = Combination { level: 1, a: 0, m: 1, n: 2, b: 3 }
-
-// With these stakes, 100 ohm-m of soil is 15.915 ohms.
+// In the first position, 100 ohm-m of soil is 15.915 ohms.
 const quiet = Site { stakes: 4, spacing: 1.0, natural_millivolts: 0.0, noise_microvolts: 0.0 }
 
 fn connect(combination: Combination) { _ = rig.Rig(4, 0).connect(combination) }
 
-fn read_site(field: Site, loop_ohms: Int = 2000, combination: Combination = wenner) -> Reading {
+fn reading_on(
+  field: Site,
+  loop_ohms: Int = 2000,
+  combination: Combination = first_position,
+) -> Reading {
   with Instrument = Simulator(field, 0) {
     connect(combination)
     take_reading(loop_ohms, 2)
@@ -19,23 +22,23 @@ fn read_site(field: Site, loop_ohms: Int = 2000, combination: Combination = wenn
 
 test "a quiet site takes the fewest cycles, in the quickest time"
     with Instrument = Simulator(quiet, 0) {
-  connect(wenner)
+  connect(first_position)
   expect take_reading(2000, 2)
     == Reading { micro_ohms: 15_915_520, current: :ma50, gain: :x4, cycles: 3, tolerance: 2 }
   expect Instrument.open_relays() == quickest_millis
 }
 
 test "dry stakes get less current and more gain" {
-  expect read_site(Site { ..quiet, usual_contact_ohms: 40_000.0 }, 80_000)
+  expect reading_on(Site { ..quiet, usual_contact_ohms: 40_000.0 }, 80_000)
     is Reading { current: :ma2, gain: :x64, .. }
 }
 
 test "the current steps down if the contact is worse than its test said" {
-  expect read_site(Site { ..quiet, usual_contact_ohms: 40_000.0 }, 2000).current == :ma2
+  expect reading_on(Site { ..quiet, usual_contact_ohms: 40_000.0 }, 2000).current == :ma2
 }
 
 test "the current steps down if it would overload the voltmeter" {
-  expect read_site(Site { ..quiet, soil_resistivity: 5000.0 })
+  expect reading_on(Site { ..quiet, soil_resistivity: 5000.0 })
     is Reading { current: :ma5, gain: :x1, .. }
 }
 
@@ -46,25 +49,27 @@ test "natural voltages cancel, even if they're larger than the signal" (
   seed: u16,
 ) {
   field = Site { ..quiet, soil_resistivity: 10.0, natural_millivolts: F64(natural), seed }
-  expect (F64(read_site(field).micro_ohms) / 1.0e6 / ground.ohms(field, wenner) - 1.0).abs() < 0.002
+  expect (
+    F64(reading_on(field).micro_ohms) / 1.0e6 / ground.ohms(field, first_position) - 1.0
+  ).abs() < 0.002
 }
 
 test "each way for a reading to fail has its reason" {
-  expect read_site(Site { ..quiet, usual_contact_ohms: 1.0e7 }) fails Omission.no_current
-  expect read_site(Site { ..quiet, soil_resistivity: 1.0e6 }) fails Omission.overload
-  expect read_site(Site {
+  expect reading_on(Site { ..quiet, usual_contact_ohms: 1.0e7 }) fails Omission.no_current
+  expect reading_on(Site { ..quiet, soil_resistivity: 1.0e6 }) fails Omission.overload
+  expect reading_on(Site {
     ..quiet,
     soil_resistivity: 0.01,
     usual_contact_ohms: 40_000.0,
   }) fails Omission.weak
 
-  expect read_site(quiet, combination: Combination {
-    ..wenner,
+  expect reading_on(quiet, combination: Combination {
+    ..first_position,
     m: 2,
     n: 1,
   }) fails Omission.backwards
 
-  expect read_site(Site {
+  expect reading_on(Site {
     ..quiet,
     soil_resistivity: 10.0,
     noise_microvolts: 30_000.0,
@@ -82,14 +87,14 @@ fn script(trial: Counts, cycles: [Counts]) {
 }
 
 test "it repeats until three cycles in a row agree" with Instrument = Simulator(quiet, 0) {
-  connect(wenner)
+  connect(first_position)
   script(10_000, [10_000, 10_000, 10_900, 10_000, 10_199, 10_101])
   expect take_reading(2000, 2)
     == Reading { micro_ohms: 10_100 * 5120, current: :ma50, gain: :x1, cycles: 6, tolerance: 2 }
 }
 
 test "it gives up after twelve cycles" with Instrument = Simulator(quiet, 0) {
-  connect(wenner)
+  connect(first_position)
   script(10_000, List.filled_by(12, cycle => 10_000 + cycle % 2 * 200))
   expect take_reading(2000, 2) fails Omission.unsteady
   expect Instrument.read_voltmeter.calls.size == 2 + 12 * 4
@@ -97,7 +102,7 @@ test "it gives up after twelve cycles" with Instrument = Simulator(quiet, 0) {
 
 test "all the cycles may spread over exactly five times the tolerance of the lowest"
     with Instrument = Simulator(quiet, 0) {
-  connect(wenner)
+  connect(first_position)
   (tolerance, excess) = (each(1, 2, 10), each(0, 1))
   (low, high) = (5000, 5000 + 250 * tolerance + excess)
   middle = (low + high) / 2
@@ -115,7 +120,7 @@ test "all the cycles may spread over exactly five times the tolerance of the low
 }
 
 test "a cycle that's out of range starts the spread afresh" with Instrument = Simulator(quiet, 0) {
-  connect(wenner)
+  connect(first_position)
   script(100, [9000, 6400, 6400, 6400, full_scale, 1600, 1600, 1600])
   expect take_reading(2000, 2)
     == Reading { micro_ohms: 100 * 5120, current: :ma50, gain: :x16, cycles: 8, tolerance: 2 }
@@ -123,14 +128,14 @@ test "a cycle that's out of range starts the spread afresh" with Instrument = Si
 
 test "a cycle that's out of range is never used, and lowers the gain"
     with Instrument = Simulator(quiet, 0) {
-  connect(wenner)
+  connect(first_position)
   script(100, [6400, 6400, full_scale, full_scale, 400, 400, 400])
   expect take_reading(2000, 2)
     == Reading { micro_ohms: 100 * 5120, current: :ma50, gain: :x4, cycles: 7, tolerance: 2 }
 }
 
 test "a stake that comes loose during a reading spoils it" with Instrument = Simulator(quiet, 0) {
-  connect(wenner)
+  connect(first_position)
   for microamps in [50_000, 50_000, 50_000, 0] {
     Instrument.read_source.answer_next(instrument.SourceOutput {
       microamps: u32(microamps),
@@ -189,14 +194,14 @@ test "any run of cycles gives what a plain version does" (signals: Signals, tole
     },
   )
 
-  connect(wenner)
+  connect(first_position)
   script(5000, counts)
   expected = Answer.given(plain_reading(counts, tolerance)) catch reason { :omitted(reason) }
   expect (Answer.given(take_reading(2000, tolerance)) catch reason { :omitted(reason) }) == expected
 }
 
 test "the last of twelve cycles can still agree" with Instrument = Simulator(quiet, 0) {
-  connect(wenner)
+  connect(first_position)
   script(10_000, List.filled_by(12, cycle => if cycle < 9 {
     10_300 + cycle % 2 * 300
   } else {
@@ -232,7 +237,7 @@ test highest_gain {
 
 test "the gain allows for the larger polarity, which the natural voltage adds to"
     with Instrument = Simulator(quiet, 0) {
-  connect(wenner)
+  connect(first_position)
   for counts in each([6143, -10], [10, -6143], [-6143, -10]) {
     Instrument.read_voltmeter.answer_next(counts)
   }
@@ -242,7 +247,7 @@ test "the gain allows for the larger polarity, which the natural voltage adds to
 
 test "the current steps down if either polarity falls short by over 1%"
     with Instrument = Simulator(quiet, 0) {
-  connect(wenner)
+  connect(first_position)
   (forward, reversed, expected) = each(
     (49_500, 49_500, Current.ma50),
     (49_499, 50_000, Current.ma20),
@@ -259,7 +264,7 @@ test "the current steps down if either polarity falls short by over 1%"
 }
 
 test "one pulse that's out of range spoils its cycle" with Instrument = Simulator(quiet, 0) {
-  connect(wenner)
+  connect(first_position)
   spoiled = each(0..4)
   for number in 0..4 {
     Instrument.read_voltmeter.answer_next(
@@ -272,7 +277,7 @@ test "one pulse that's out of range spoils its cycle" with Instrument = Simulato
 
 test "three cycles after a late drop in gain are enough to give a reason"
     with Instrument = Simulator(quiet, 0) {
-  connect(wenner)
+  connect(first_position)
   script(5000, List.filled_by(12, cycle => if cycle == 8 { full_scale } else { -10_000 }))
   expect take_reading(2000, 2) fails Omission.backwards
 }

@@ -6,6 +6,18 @@ import ./survey { Entry, Survey }
 // Wenner's first position, on stakes 1 to 4.
 pub const first_position = Combination { level: 1, a: 0, m: 1, n: 2, b: 3 }
 
+// A stake's contact in each kind of soil. Over 5 kΩ needs watering, and over 50 kΩ can't be used.
+pub table Soil | ohms: F64 {
+  watered      | 800.0
+  damp         | 4400.0
+  slightly_dry | 8000.0
+  dry          | 30_000.0
+  very_dry     | 45_000.0
+  parched      | 500_000.0
+  dust         | 1.0e7
+  loose        | F64.infinity()
+}
+
 // A survey of four stakes, of which the second is loose and the third is too dry.
 pub fn patchy_survey(entries: [Entry]) -> Survey {
   Survey {

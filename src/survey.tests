@@ -1,16 +1,13 @@
 import ./ground
+import ./samples { Soil }
 import ./simulator { Simulator }
 import ./site { Site, Wall }
 
 type FewStakes = Int where 4 <= it <= 12
 type Seconds = Int where 0 <= it <= 120
 
-table Soil | ohms: F64 {
-  damp     | 700.0
-  dry      | 30_000.0
-  dust     | 900_000.0
-  loose    | F64.infinity()
-}
+// These are far from the limit of 50 kΩ, so a test that reads high is still on the same side of it.
+type ClearCutSoil = Soil where it is :watered | :dry | :parched | :loose
 
 fn survey_of(field: Site, planned: [Combination], rest: Millis, saved: Saved = Map()) -> Survey {
   with Instrument = Simulator(field, rest) { run(field.stakes, planned, saved, rest, 2) }
@@ -21,7 +18,7 @@ test "every combination is accounted for, whatever the stakes are like" (
   stakes: FewStakes,
   array: plan.Array,
   rest: Seconds,
-  odd_stakes: List<(u8, Soil)>,
+  odd_stakes: List<(u8, ClearCutSoil)>,
   is_noisy: Bool,
 ) {
   var field = Site { stakes, noise_microvolts: if is_noisy { 5000.0 } else { 20.0 } }
@@ -51,8 +48,11 @@ test "every combination is accounted for, whatever the stakes are like" (
 }
 
 test "an omission isn't blamed on a good stake that has only bad ones beside it" {
-  contact_ohms =
-    Map.of_pairs([(u16(1), Soil.loose.ohms), (u16(2), Soil.loose.ohms), (u16(3), Soil.dust.ohms)])
+  contact_ohms = Map.of_pairs([
+    (u16(1), Soil.loose.ohms),
+    (u16(2), Soil.loose.ohms),
+    (u16(3), Soil.parched.ohms),
+  ])
   survey = survey_of(Site { stakes: 4, contact_ohms }, plan.combinations(:wenner, 4, 8), 0)
   expect survey.entries[0].outcome is :bad_contact(1 | 2)
 }
@@ -83,7 +83,7 @@ test "an ordinary survey only waits once, after its contact tests" {
 const patchy = Site {
   stakes: 12,
   contact_ohms: Map.of_pairs([
-    (u16(2), Soil.dust.ohms),
+    (u16(2), Soil.parched.ohms),
     (u16(5), Soil.dry.ohms),
     (u16(8), Soil.loose.ohms),
   ]),
