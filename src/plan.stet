@@ -4,6 +4,12 @@ import math { tau }
 // The relay box has 16-bit addresses. Stakes count from 0 here, and from 1 wherever a user sees
 // them.
 pub type Stake = u16
+
+pub fn stake_number(stake: Stake) -> Int { Int(stake) + 1 }
+
+// This is only a Stake if the number is from 1 to `max_stakes`.
+pub fn stake_index(number: Int) -> Int { number - 1 }
+
 const max_stakes = 65_536
 pub type StakeCount = Int where 4 <= it <= max_stakes
 
@@ -23,6 +29,14 @@ pub data Combination { level: Level, a: Stake, b: Stake, m: Stake, n: Stake }
 pub fn Combination.stakes(self) -> [Stake; 4] { [@a, @b, @m, @n] }
 pub fn Combination.leftmost(self) -> Stake { min(min(@a, @b), min(@m, @n)) }
 pub fn Combination.rightmost(self) -> Stake { max(max(@a, @b), max(@m, @n)) }
+
+// Its level, and the numbers of A, B, M and N, which is how the table and the saved file name it.
+pub fn Combination.numbers(self) -> [Int; 5] {
+  [@level, stake_number(@a), stake_number(@b), stake_number(@m), stake_number(@n)]
+}
+
+// Sorting by this key gives the table's order: level by level, and from left to right.
+pub fn Combination.table_key(self) -> (Int, Stake) { (@level, @leftmost()) }
 
 // How far each stake is from the leftmost one.
 data Offsets { a: Int, b: Int, m: Int, n: Int }

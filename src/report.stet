@@ -2,7 +2,7 @@
 import ./contact { Contact }
 import ./instrument { Current, Millis }
 import ./measure { Omission }
-import ./plan { Combination, Stake }
+import ./plan { Combination, Stake, stake_number }
 import ./survey { Entry, Survey }
 
 // Shows four digits, or more for a whole number that needs them.
@@ -28,7 +28,7 @@ pub fn milliamps(current: Current) -> Text {
 
 pub fn blame(stake: Stake, contacts: [Contact]) -> Text {
   trouble = if contacts[stake] is :loose { "passed no current" } else { "is too dry" }
-  "stake {Int(stake) + 1} {trouble}"
+  "stake {stake_number(stake)} {trouble}"
 }
 
 pub fn explain(omission: Omission) -> Text {
@@ -67,7 +67,7 @@ fn label(combination: Combination) -> Text {
       + number_cell(combination.n + 1)
 
   var text = "{combination.level}".pad_start(5)
-  for stake in combination.stakes() { add_cell(edit text, "{Int(stake) + 1}", 5) }
+  for stake in combination.stakes() { add_cell(edit text, "{stake_number(stake)}", 5) }
   text
 }
 
@@ -129,7 +129,7 @@ fn advice(contact: Contact) -> Text? {
 pub fn watering(contacts: [Contact]) -> Text {
   var lines = ""
   for stake, contact in contacts {
-    if advice(contact) is some(words) { lines.add("  stake {stake + 1}: {words}\n") }
+    if advice(contact) is some(words) { lines.add("  stake {stake_number(u16(stake))}: {words}\n") }
   }
 
   if contacts.all(contact => contact.needs_water()) {

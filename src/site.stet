@@ -62,7 +62,7 @@ fn Site.add_wall(edit self, wall: Wall) {
 }
 
 fn Site.set_contact(edit self, number: Str, ohms: Str) {
-  stake = u16(parse_whole(number, "a stake", 1, @stakes) - 1)
+  stake = u16(plan.stake_index(parse_whole(number, "a stake", 1, @stakes)))
   if @contact_ohms.has(stake) { fail BadLine { message: "this stake was already given" } }
   @contact_ohms[stake] = if ohms == "loose" { F64.infinity() } else { Quantity.contact.parse(ohms) }
 }

@@ -34,9 +34,7 @@ pub data Survey {
 }
 
 // This includes the readings that were kept.
-pub fn Survey.reading_count(self) -> Int {
-  @entries.count(entry => entry.outcome is :reading(_) | :kept(_))
-}
+pub fn Survey.reading_count(self) -> Int { @entries.count(entry => entry.reading() is not none) }
 
 pub fn Survey.kept_count(self) -> Int { @entries.count(entry => entry.outcome is :kept(_)) }
 
@@ -244,7 +242,7 @@ pub fn run(
     driver.disconnect(combination)
   }
 
-  entries.sort_by(entry => (entry.combination.level, entry.combination.leftmost()))
+  entries.sort_by(entry => entry.combination.table_key())
   Survey {
     contacts,
     entries,

@@ -19,14 +19,8 @@ pub data Contents {
   passed_over: Int = 0,                       // how many rows were, including omissions
 }
 
-// A combination's level and stakes, as a user counts them.
-fn numbers(combination: Combination) -> [Int; 5] {
-  Combination { level, a, b, m, n } = combination
-  [level, Int(a) + 1, Int(b) + 1, Int(m) + 1, Int(n) + 1]
-}
-
 fn label(combination: Combination, spacing: F64) -> Text {
-  [level, a, b, m, n] = numbers(combination)
+  [level, a, b, m, n] = combination.numbers()
   "{spacing},{level},{a},{b},{m},{n}"
 }
 
@@ -169,12 +163,12 @@ fn is_blank(cells: [Text]) -> Bool {
 fn find_combination(given: [Int; 5], array: Array, levels: Level) -> Combination? {
   claim every combination: Combination {
     (result == combination)
-      == (numbers(combination) == given and plan.is_wanted(combination, array, 65_536, levels))
+      == (combination.numbers() == given and plan.is_wanted(combination, array, 65_536, levels))
   }
 
   [level, a, b, _, _] = given
-  combination = try plan.position(array, levels, level, min(a, b) - 1)
-  if numbers(combination) == given { combination } else { none }
+  combination = try plan.position(array, levels, level, plan.stake_index(min(a, b)))
+  if combination.numbers() == given { combination } else { none }
 }
 
 fn parse_row(cells: [Text], array: Array, levels: Level, spacing: F64) -> (Combination, Reading?) {
@@ -278,6 +272,6 @@ pub fn parse(file: Str, array: Array, stakes: StakeCount, levels: Level, spacing
     fail Mistake { line_number: reader.line - skipped, message }
   }
 
-  contents.beyond.sort_by(((combination, _)) => (combination.level, combination.leftmost()))
+  contents.beyond.sort_by(((combination, _)) => combination.table_key())
   contents
 }
