@@ -4,7 +4,9 @@ import ./instrument { Counts, Current, Gain, Polarity, full_scale, max_millivolt
 import ./plan { Combination }
 import ./rig { counts_in, is_sound_pulse, microamps_in, pulse_count }
 
-pub type Percent = Int where 1 <= it <= 100
+pub const min_percent = 1
+pub const max_percent = 100
+pub type Percent = Int where min_percent <= it <= max_percent
 
 // `tolerance` is what its cycles had to agree within.
 pub data Reading { micro_ohms: Int, current: Current, gain: Gain, cycles: Int, tolerance: Percent }

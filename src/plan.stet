@@ -10,8 +10,9 @@ pub fn stake_number(stake: Stake) -> Int { Int(stake) + 1 }
 // This is only a Stake if the number is from 1 to `max_stakes`.
 pub fn stake_index(number: Int) -> Int { number - 1 }
 
-const max_stakes = 65_536
-pub type StakeCount = Int where 4 <= it <= max_stakes
+pub const min_stakes = 4
+pub const max_stakes = 65_536
+pub type StakeCount = Int where min_stakes <= it <= max_stakes
 
 // Each level reaches deeper than the one before it.
 pub type Level = Int where it >= 1

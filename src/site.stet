@@ -1,5 +1,6 @@
 // Reads a site file, which describes the row of stakes and the ground that's simulated under it.
-import ./plan { Stake, StakeCount }
+import ./input { BadLine, in_range }
+import ./plan { Stake, StakeCount, max_stakes, min_stakes }
 
 // A wall crosses the line at right angles. Its edges are in meters from the first stake, and its
 // top and bottom in meters below the surface.
@@ -19,8 +20,6 @@ pub data Site {
 
 pub data Mistake { line_number: Int?, message: Text }
 
-data BadLine { message: Text }
-
 // These ranges take in any real site, and keep the simulation's arithmetic finite.
 table Quantity | title: Str               | low: F64 | high: F64 {
   spacing      | "a spacing in meters"    | 0.01     | 1000.0
@@ -34,13 +33,6 @@ table Quantity | title: Str               | low: F64 | high: F64 {
 fn Quantity.parse(self, word: Str) -> F64 {
   if word.to_float() is some(number) and @low <= number <= @high { return number }
   fail BadLine { message: "expected {@title}, from {@low} to {@high}" }
-}
-
-fn parse_whole(word: Str, title: Str, low: Int, high: Int) -> Int {
-  claim if succeeds { low <= result <= high }
-
-  if word.to_int() is some(number) and low <= number <= high { return number }
-  fail BadLine { message: "expected {title}, from {low} to {high}" }
 }
 
 fn Wall.overlaps(self, other: Wall) -> Bool {
@@ -62,7 +54,7 @@ fn Site.add_wall(edit self, wall: Wall) {
 }
 
 fn Site.set_contact(edit self, number: Str, ohms: Str) {
-  stake = u16(plan.stake_index(parse_whole(number, "a stake", 1, @stakes)))
+  stake = u16(plan.stake_index(in_range(number.to_int(), 1, @stakes, "expected a stake,")))
   if @contact_ohms.has(stake) { fail BadLine { message: "this stake was already given" } }
   @contact_ohms[stake] = if ohms == "loose" { F64.infinity() } else { Quantity.contact.parse(ohms) }
 }
@@ -74,7 +66,7 @@ fn Site.apply(edit self, words: [Str]) {
     ["contact", ohms] => @usual_contact_ohms = Quantity.contact.parse(ohms)
     ["natural", millivolts] => @natural_millivolts = Quantity.voltage.parse(millivolts)
     ["noise", microvolts] => @noise_microvolts = Quantity.voltage.parse(microvolts)
-    ["seed", seed] => @seed = parse_whole(seed, "a seed", 0, Int.max_value())
+    ["seed", seed] => @seed = in_range(seed.to_int(), 0, Int.max_value(), "expected a seed,")
     ["stake", number, ohms] => @set_contact(number, ohms)
     ["wall", left, right, top, bottom, resistivity] => @add_wall(Wall {
       left: Quantity.position.parse(left),
@@ -95,7 +87,7 @@ const how_to_begin: Str = "a site begins with its number of stakes, as in: stake
 
 fn begin(words: [Str]) -> Site {
   ["stakes", count] = words else fail BadLine { message: how_to_begin }
-  Site { stakes: parse_whole(count, "a number of stakes", 4, 65_536) }
+  Site { stakes: in_range(count.to_int(), min_stakes, max_stakes, "expected a number of stakes,") }
 }
 
 pub fn parse(text: Str) -> Site {

@@ -41,6 +41,8 @@ test "a site begins with a number of stakes that the box can address" {
     ..,
   }
 
+  expect parse("stakes 3") fails Mistake { message, .. }
+    and message == "expected a number of stakes, from 4 to 65536"
   expect parse("stakes 65536\nstake 65536 loose").contact_ohms.has(65_535)
 }
 

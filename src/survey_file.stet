@@ -1,8 +1,9 @@
 // The file that a survey is saved in, which a spreadsheet can open.
 import csv
 import ./contact { Contact }
+import ./input { BadLine, in_range }
 import ./instrument { Current, Gain }
-import ./measure { Reading }
+import ./measure { Percent, Reading, agreeing_cycles, max_cycles, max_percent, min_percent }
 import ./plan { Array, Combination, Level, StakeCount }
 import ./report
 import ./survey { Entry, Saved, Survey }
@@ -98,40 +99,42 @@ pub fn text(done: Survey, earlier: Contents, spacing: F64) -> Text {
 // The heading is line 1.
 pub data Mistake { line_number: Int, message: Text }
 
-data BadRow { message: Text }
-
 const columns = heading.count(",") + 1
 
 // A spreadsheet may have added zeros, as in 3.00.
-fn parse_whole(cell: Str) -> Int? {
+fn whole_number(cell: Str) -> Int? {
   number = try Number.read(cell)
   if number.units % 1_000_000 == 0 { number.units / 1_000_000 } else { none }
 }
 
 fn parse_numbers(cells: [Text]) -> [Int; 5]? {
   var parsed = [0; 5]
-  for index, cell in cells { parsed[index] = try parse_whole(cell) }
+  for index, cell in cells { parsed[index] = try whole_number(cell) }
   parsed
 }
 
-fn parse_count(cell: Str, title: Str, low: Int, high: Int) -> Int {
-  if parse_whole(cell) is some(number) and low <= number <= high { return number }
-  fail BadRow { message: "expected {title}, as a whole number from {low} to {high}" }
+fn parse_tolerance(cell: Str) -> Percent {
+  in_range(whole_number(cell), min_percent, max_percent, "expected a tolerance, as a whole number")
+}
+
+fn parse_cycles(cell: Str) -> Int {
+  refusal = "expected a count of cycles, as a whole number"
+  in_range(whole_number(cell), agreeing_cycles, max_cycles, refusal)
 }
 
 fn parse_current(cell: Str) -> Current {
   Current.all.first_where(current => Number.read(cell) == Number.units(current.microamps * 1000))
-    else fail BadRow { message: "the instrument has no such current" }
+    else fail BadLine { message: "the instrument has no such current" }
 }
 
 fn parse_gain(cell: Str) -> Gain {
-  Gain.all.first_where(gain => parse_whole(cell) == gain.factor)
-    else fail BadRow { message: "the instrument has no such gain" }
+  Gain.all.first_where(gain => whole_number(cell) == gain.factor)
+    else fail BadLine { message: "the instrument has no such gain" }
 }
 
 fn parse_micro_ohms(cell: Str) -> Int {
   if Number.read(cell) is some(ohms) and 0.000001 <= ohms <= 100_000 { return ohms.units }
-  fail BadRow { message: "expected ohms from 0.000001 to 100000, with at most six decimals" }
+  fail BadLine { message: "expected ohms from 0.000001 to 100000, with at most six decimals" }
 }
 
 // Returns none for an omission.
@@ -140,15 +143,17 @@ fn parse_reading(cells: [Text]) -> Reading? {
     cells else panic("a row has every column")
   if ohms.is_empty() { return none }
   reading = Reading {
-    tolerance: parse_count(tolerance, "a tolerance", 1, 100),
+    tolerance: parse_tolerance(tolerance),
     current: parse_current(milliamps),
     gain: parse_gain(gain),
-    cycles: parse_count(cycles, "a count of cycles", measure.agreeing_cycles, measure.max_cycles),
+    cycles: parse_cycles(cycles),
     micro_ohms: parse_micro_ohms(ohms),
   }
 
   if not omitted.is_blank() {
-    fail BadRow { message: "a reading's omitted cell must be empty, since the file keeps no notes" }
+    fail BadLine {
+      message: "a reading's omitted cell must be empty, since the file keeps no notes",
+    }
   }
 
   reading
@@ -173,11 +178,11 @@ fn find_combination(given: [Int; 5], array: Array, levels: Level) -> Combination
 
 fn parse_row(cells: [Text], array: Array, levels: Level, spacing: F64) -> (Combination, Reading?) {
   if cells.size != columns {
-    fail BadRow { message: "expected {columns} fields, but there are {cells.size}" }
+    fail BadLine { message: "expected {columns} fields, but there are {cells.size}" }
   }
 
   if cells[0].to_float() != spacing {
-    fail BadRow { message: "expected the site's spacing, which is {spacing}" }
+    fail BadLine { message: "expected the site's spacing, which is {spacing}" }
   }
 
   if parse_numbers(cells[1..6]) is some(given)
@@ -185,7 +190,7 @@ fn parse_row(cells: [Text], array: Array, levels: Level, spacing: F64) -> (Combi
     return (combination, parse_reading(cells[6..]))
   }
 
-  fail BadRow { message: "this combination isn't in today's plan" }
+  fail BadLine { message: "this combination isn't in today's plan" }
 }
 
 // CSV lets a quoted cell span lines, but then a stray quote could hide the rows after it.
@@ -197,7 +202,7 @@ const line_breaks = ascii_set("\r\n")
 fn next_row(edit reader: csv.Reader) -> Bool {
   while reader.next() {
     if reader.row.any(cell => cell.find_in(line_breaks) is not none) {
-      fail BadRow { message: spans_lines }
+      fail BadLine { message: spans_lines }
     }
 
     if not is_blank(reader.row) { return true }
@@ -250,7 +255,7 @@ pub fn parse(file: Str, array: Array, stakes: StakeCount, levels: Level, spacing
 
       (combination, reading) = parse_row(reader.row, array, levels, spacing)
       if listed.has(combination) {
-        fail BadRow { message: "this combination was already given" }
+        fail BadLine { message: "this combination was already given" }
       }
 
       listed.add(combination)
@@ -264,7 +269,7 @@ pub fn parse(file: Str, array: Array, stakes: StakeCount, levels: Level, spacing
   } catch e {
     // The reader's line is where the row begins.
     message: Text = match e {
-      BadRow(bad) => bad.message
+      BadLine(bad) => bad.message
       csv.ParseError(bad) if bad.line > reader.line => spans_lines
       csv.ParseError(bad) => "{bad.kind.message()}"
     }

@@ -25,7 +25,7 @@ test "any reading comes back just as it was saved" (
   current: Current,
   gain: Gain,
   cycles: Cycles,
-  tolerance: measure.Percent,
+  tolerance: Percent,
   spacing: Spacing,
 ) {
   reading = Reading { micro_ohms, current, gain, cycles, tolerance }
@@ -107,10 +107,10 @@ test "a cell that no survey of this line gives is refused, with its line" {
     ("b", "5", "plan"),
     ("m", "3", "plan"),
     ("n", "2", "plan"),
-    ("tolerance", "|0|101|2.5|2%", "tolerance"),
+    ("tolerance", "|0|101|2.5|2%", "expected a tolerance, as a whole number from 1 to 100"),
     ("ma", "|0|3|0.3|0.5001|200|-50", "current"),
     ("gain", "|0|2|4.5|1024", "gain"),
-    ("cycles", "|2|13|3.5", "cycles"),
+    ("cycles", "|2|13|3.5", "expected a count of cycles, as a whole number from 3 to 12"),
     ("ohms", " |0|-1|0.0000009|100000.000001|31.8000001|1e999|NaN|inf|x", "ohms"),
     ("omitted", "x| 0 |\"checked, and fine\"|\"\"\"\"", "must be empty"),
     ("omitted", "a,b", "fields"),
