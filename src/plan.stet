@@ -31,7 +31,7 @@ pub fn Combination.stakes(self) -> [Stake; 4] { [@a, @b, @m, @n] }
 pub fn Combination.leftmost(self) -> Stake { min(min(@a, @b), min(@m, @n)) }
 pub fn Combination.rightmost(self) -> Stake { max(max(@a, @b), max(@m, @n)) }
 
-// Its level, and the numbers of A, B, M and N, which is how the table and the saved file name it.
+// Its level, and the numbers of A, B, M and N, which is how a saved file names it.
 pub fn Combination.numbers(self) -> [Int; 5] {
   [@level, stake_number(@a), stake_number(@b), stake_number(@m), stake_number(@n)]
 }

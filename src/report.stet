@@ -3,7 +3,7 @@ import ./contact { Contact }
 import ./instrument { Current, Millis }
 import ./measure { Omission }
 import ./plan { Combination, Stake, stake_number }
-import ./survey { Entry, Survey }
+import ./survey { Entry, Reason, Survey }
 
 // Shows four digits, or more for a whole number that needs them.
 pub fn figure(value: F64) -> Text {
@@ -26,12 +26,12 @@ pub fn milliamps(current: Current) -> Text {
   if whole > 0 { "{whole}" } else { "0.{tenths}" }
 }
 
-pub fn blame(stake: Stake, contacts: [Contact]) -> Text {
+fn blame(stake: Stake, contacts: [Contact]) -> Text {
   trouble = if contacts[stake] is :loose { "passed no current" } else { "is too dry" }
   "stake {stake_number(stake)} {trouble}"
 }
 
-pub fn explain(omission: Omission) -> Text {
+fn describe(omission: Omission) -> Text {
   claim not result.is_empty()
 
   match omission {
@@ -40,6 +40,14 @@ pub fn explain(omission: Omission) -> Text {
     :weak => "the signal was too weak"
     :backwards => "the voltage had the wrong sign"
     :unsteady => "no agreement in {measure.max_cycles} cycles"
+  }
+}
+
+// Says why a combination was omitted, for both the table and the saved file.
+pub fn explain(reason: Reason, contacts: [Contact]) -> Text {
+  match reason {
+    :bad_contact(stake) => blame(stake, contacts)
+    :tried(omission) => describe(omission)
   }
 }
 
@@ -78,11 +86,11 @@ fn time_cell(entry: Entry) -> Text {
 
 fn row(entry: Entry, contacts: [Contact], spacing: F64) -> Text {
   claim result.starts_with(label(entry.combination)) and result.ends_with("\n")
-  claim if entry.outcome is :omitted(omission) {
-    result.ends_with("  omitted: " + explain(omission) + "\n")
+  claim if entry.outcome is :omitted(:tried(omission)) {
+    result.ends_with("  omitted: " + describe(omission) + "\n")
   }
 
-  claim if entry.outcome is :bad_contact(stake) {
+  claim if entry.outcome is :omitted(:bad_contact(stake)) {
     if contacts.get(stake) is some(:loose) {
       result.ends_with("  omitted: stake {Int(stake) + 1} passed no current\n")
     } else {
@@ -100,8 +108,7 @@ fn row(entry: Entry, contacts: [Contact], spacing: F64) -> Text {
       add_cell(edit text, figure(reading.ohms()), 9)
       add_cell(edit text, figure(reading.ohm_meters(entry.combination, spacing)), 9)
     }
-    :bad_contact(stake) => text.add("  omitted: {blame(stake, contacts)}")
-    :omitted(omission) => text.add("  omitted: {explain(omission)}")
+    :omitted(reason) => text.add("  omitted: {explain(reason, contacts)}")
   }
 
   text + "\n"

@@ -43,11 +43,11 @@ pub fn survey_of_each_outcome() -> Survey {
   var entries: List<Entry> = [
     Entry { combination, started: 65_000, outcome: :reading(reading) },
     Entry { combination, started: none, outcome: :kept(reading) },
-    Entry { combination, started: none, outcome: :bad_contact(1) },
-    Entry { combination, started: none, outcome: :bad_contact(2) },
+    Entry { combination, started: none, outcome: :omitted(:bad_contact(1)) },
+    Entry { combination, started: none, outcome: :omitted(:bad_contact(2)) },
   ]
   for omission in Omission.all {
-    entries.push(Entry { combination, started: 0, outcome: :omitted(omission) })
+    entries.push(Entry { combination, started: 0, outcome: :omitted(:tried(omission)) })
   }
 
   patchy_survey(entries)

@@ -10,7 +10,7 @@ fn survey_with(array: plan.Array, stakes: Int, levels: Int, values: fn(Int) -> F
       micro_ohms = in_micro_ohms(value / combination.geometric_factor(1.0))
       :reading(measure.Reading { micro_ohms, current: :ma1, gain: :x1, cycles: 3, tolerance: 2 })
     } else {
-      :omitted(:unsteady)
+      :omitted(:tried(:unsteady))
     }
 
     entries.push(Entry { combination, started: 0, outcome })

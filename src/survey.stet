@@ -9,8 +9,11 @@ import ./schedule
 pub type Outcome =
   | reading(measure.Reading)
   | kept(measure.Reading)  // It wasn't tried, because an earlier run took this reading.
-  | bad_contact(Stake)     // It wasn't tried, because this stake can't be used.
-  | omitted(measure.Omission)
+  | omitted(Reason)
+
+pub type Reason =
+  | bad_contact(Stake)       // It wasn't tried, because this stake can't be used.
+  | tried(measure.Omission)  // Its try gave no reading.
 
 // `started` is none for a combination that wasn't tried.
 pub data Entry { combination: Combination, started: Millis?, outcome: Outcome }
@@ -18,7 +21,7 @@ pub data Entry { combination: Combination, started: Millis?, outcome: Outcome }
 pub fn Entry.reading(self) -> measure.Reading? {
   match @outcome {
     :reading(reading) | :kept(reading) => reading
-    :bad_contact(_) | :omitted(_) => none
+    :omitted(_) => none
   }
 }
 
@@ -64,12 +67,15 @@ fn read_connected(combination: Combination, ohms: Int, tolerance: measure.Percen
   claim meets(result, tolerance)
   claim match result.outcome {
     :reading(reading) => measure.take_reading returned reading
-    :omitted(reason) => measure.take_reading failed reason
-    :kept(_) | :bad_contact(_) => false
+    :omitted(:tried(omission)) => measure.take_reading failed omission
+    :kept(_) | :omitted(:bad_contact(_)) => false
   }
 
   started = rig.now()
-  outcome = Outcome.reading(measure.take_reading(ohms, tolerance)) catch reason { :omitted(reason) }
+  outcome = Outcome.reading(measure.take_reading(ohms, tolerance)) catch omission {
+    :omitted(:tried(omission))
+  }
+
   Entry { combination, started, outcome }
 }
 
@@ -84,10 +90,10 @@ spec fn are_all_usable(contacts: [Contact], combination: Combination) -> Bool {
 spec fn is_explained(entry: Entry, contacts: [Contact]) -> Bool {
   match entry.outcome {
     :kept(_) => entry.started is none
-    :bad_contact(stake) => entry.started is none
+    :omitted(:bad_contact(stake)) => entry.started is none
       and entry.combination.stakes().has(stake)
       and not is_usable(contacts, stake)
-    :reading(_) | :omitted(_) =>
+    :reading(_) | :omitted(:tried(_)) =>
       entry.started is not none and are_all_usable(contacts, entry.combination)
   }
 }
@@ -207,7 +213,7 @@ pub fn run(
     if saved.get(combination) is some(reading) and reading.tolerance <= tolerance {
       entries.push(Entry { combination, started: none, outcome: :kept(reading) })
     } else if unusable_stake(contacts, combination) is some(stake) {
-      entries.push(Entry { combination, started: none, outcome: :bad_contact(stake) })
+      entries.push(Entry { combination, started: none, outcome: :omitted(:bad_contact(stake)) })
     } else {
       usable.push(combination)
     }

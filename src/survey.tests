@@ -38,10 +38,10 @@ test "every combination is accounted for, whatever the stakes are like" (
     bad = entry.combination.stakes()
       .filter(stake => (field.contact_ohms.get(stake) else 0.0) > 50_000.0)
     match entry.outcome {
-      :bad_contact(stake) => expect (bad.has(stake) or is_alone) and entry.started is none
+      :omitted(:bad_contact(stake)) => expect (bad.has(stake) or is_alone) and entry.started is none
       :reading(_) => expect bad.is_empty()
       :kept(_) => panic("nothing was saved")
-      :omitted(_) =>
+      :omitted(:tried(_)) =>
         expect bad.is_empty() and (is_noisy or rest < 30 or field.contact_ohms.size > 0)
     }
   }
@@ -54,14 +54,14 @@ test "an omission isn't blamed on a good stake that has only bad ones beside it"
     (u16(3), Soil.parched.ohms),
   ])
   survey = survey_of(Site { stakes: 4, contact_ohms }, plan.combinations(:wenner, 4, 8), 0)
-  expect survey.entries[0].outcome is :bad_contact(1 | 2)
+  expect survey.entries[0].outcome is :omitted(:bad_contact(1 | 2))
 }
 
 test "one good stake alone passes no current" {
   contact_ohms = Map.of([u16(1), 2, 3], stake => (stake, Soil.loose.ohms))
   survey = survey_of(Site { stakes: 4, contact_ohms }, plan.combinations(:wenner, 4, 8), 0)
   expect survey.contacts.all(contact => contact == :loose)
-  expect survey.entries[0].outcome is :bad_contact(_)
+  expect survey.entries[0].outcome is :omitted(:bad_contact(_))
 }
 
 test "the readings match the ground" {
@@ -136,7 +136,7 @@ test "a saved reading is kept if it's tight enough, even if its stake is now loo
   if tolerance <= 2 {
     expect outcomes[0] == :kept(earlier_reading(tolerance)) and outcomes[2] == outcomes[0]
   } else {
-    expect outcomes[0] == :bad_contact(0)
+    expect outcomes[0] == :omitted(:bad_contact(0))
     expect outcomes[2] is :reading(measure.Reading { tolerance: 2, cycles: 3, .. })
   }
 }

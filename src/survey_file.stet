@@ -32,46 +32,38 @@ fn reading_row(combination: Combination, reading: Reading, spacing: F64) -> Text
     + "{Number.units(micro_ohms).text()},{ohm_meters},\n"
 }
 
-fn reading_to_save(entry: Entry, saved: Saved) -> Reading? {
+// Returns today's entry, unless the file already has a reading that it doesn't improve on.
+fn entry_to_save(entry: Entry, saved: Saved) -> Entry {
   // A saved reading is never lost or altered, unless today's is tighter and replaces it.
   claim if saved.get(entry.combination) is some(earlier) {
-    result is some(now)
+    result.reading() is some(now)
       and (now == earlier or (now.tolerance < earlier.tolerance and now == entry.reading()))
   }
 
   // Nor is today's work lost, and no reading is made up.
   claim if entry.outcome is :reading(today) {
-    result == today or (result is some(now) and now.tolerance <= today.tolerance)
+    result.reading() is some(now) and now.tolerance <= today.tolerance
   }
 
-  claim if not saved.has(entry.combination) { result == entry.reading() }
+  claim if not saved.has(entry.combination) { result == entry }
 
-  earlier = saved.get(entry.combination) else return entry.reading()
-  if entry.reading() is some(today) and today.tolerance < earlier.tolerance {
-    today
-  } else {
-    earlier
-  }
+  earlier = saved.get(entry.combination) else return entry
+  if entry.reading() is some(today) and today.tolerance < earlier.tolerance { return entry }
+  Entry { combination: entry.combination, started: none, outcome: :kept(earlier) }
 }
 
 // No reason has a comma or a quote in it, so no cell needs quotes.
 fn row(entry: Entry, saved: Saved, contacts: [Contact], spacing: F64) -> Text {
   claim result.starts_with(label(entry.combination, spacing)) and result.ends_with("\n")
-  claim if reading_to_save(entry, saved) is some(reading) {
+  claim if entry_to_save(entry, saved).reading() is some(reading) {
     result == reading_row(entry.combination, reading, spacing)
   }
 
-  if reading_to_save(entry, saved) is some(reading) {
-    return reading_row(entry.combination, reading, spacing)
+  match entry_to_save(entry, saved).outcome {
+    :reading(reading) | :kept(reading) => reading_row(entry.combination, reading, spacing)
+    :omitted(reason) =>
+      "{label(entry.combination, spacing)},,,,,,,{report.explain(reason, contacts)}\n"
   }
-
-  reason = match entry.outcome {
-    :reading(_) | :kept(_) => panic("an entry with a reading has one to save")
-    :bad_contact(stake) => report.blame(stake, contacts)
-    :omitted(omission) => report.explain(omission)
-  }
-
-  "{label(entry.combination, spacing)},,,,,,,{reason}\n"
 }
 
 pub fn text(done: Survey, earlier: Contents, spacing: F64) -> Text {

@@ -31,7 +31,7 @@ test "any reading comes back just as it was saved" (
   reading = Reading { micro_ohms, current, gain, cycles, tolerance }
   planned = plan.combinations(:wenner, 5, 8)
   done = patchy_survey([
-    Entry { combination: planned[0], started: none, outcome: :bad_contact(1) },
+    Entry { combination: planned[0], started: none, outcome: :omitted(:bad_contact(1)) },
     Entry { combination: planned[1], started: 0, outcome: :reading(reading) },
   ])
   expect parse(text(done, Contents {}, spacing), :wenner, 5, 8, spacing)
