@@ -14,6 +14,8 @@ import ./simulator { Simulator }
 import ./site
 import ./survey
 import ./survey_file
+import ./survey_reader
+import ./survey_writer
 
 // survey.run proves the safety rules, so nothing else may reach the instrument.
 claim never uses Instrument except [survey.run]
@@ -76,7 +78,7 @@ fn read_saved(file: cli.File, options: Options, stakes: plan.StakeCount, spacing
   bytes = snapshot.bytes else fail BadInput { message: "{io.error(file.path(), :missing)}" }
 
   // Only the cells that aren't kept can hold anything but ASCII.
-  earlier = survey_file.parse(
+  earlier = survey_reader.parse(
     bytes.utf8_lossy(),
     options.array,
     stakes,
@@ -98,7 +100,7 @@ fn prepare(options: Options, stakes: plan.StakeCount, spacing: F64) -> Start {
   claim if succeeds and options.save is not none { result.destination is :new_file(_) }
   claim if succeeds and options.resume is not none {
     result.destination is :resumed(_, _)
-      and any survey_file.parse(_, array, its_stakes, levels, _) returned earlier {
+      and any survey_reader.parse(_, array, its_stakes, levels, _) returned earlier {
         array == options.array
           and its_stakes == stakes
           and levels == options.levels
@@ -127,19 +129,19 @@ fn save(start: Start, done: survey.Survey, spacing: F64) {
     match start.destination {
       :nowhere => io.save_new never called and Snapshot.replace_if_unchanged never called
       :new_file(_) => any io.save_new(_, written, _) returned _ {
-        written == survey_file.text(done, start.earlier, spacing)
+        written == survey_writer.text(done, start.earlier, spacing)
       }
       :resumed(_, _) => any Snapshot.replace_if_unchanged(_, _, written, _) returned _ {
-        written == survey_file.text(done, start.earlier, spacing)
+        written == survey_writer.text(done, start.earlier, spacing)
       }
     }
   }
 
   match start.destination {
     :nowhere => {}
-    :new_file(file) => io.save_new(file.path(), survey_file.text(done, start.earlier, spacing))
+    :new_file(file) => io.save_new(file.path(), survey_writer.text(done, start.earlier, spacing))
     :resumed(file, snapshot) =>
-      snapshot.replace_if_unchanged(file.path(), survey_file.text(done, start.earlier, spacing))
+      snapshot.replace_if_unchanged(file.path(), survey_writer.text(done, start.earlier, spacing))
   }
 }
 

@@ -1,274 +1,17 @@
-// The file that a survey is saved in, which a spreadsheet can open.
-import csv
-import ./contact { Contact }
-import ./input { BadLine, in_range }
-import ./instrument { Current, Gain }
-import ./measure { Percent, Reading, agreeing_cycles, max_cycles, max_percent, min_percent }
-import ./plan { Array, Combination, Level, StakeCount }
-import ./report
-import ./survey { Entry, Saved, Survey }
+// The file that a survey is saved in, which a spreadsheet can open. This is what survey_writer and
+// survey_reader agree on.
+import ./measure { Reading }
+import ./plan { Combination }
+import ./survey { Saved }
 
-const heading: Str = "spacing,level,a,b,m,n,tolerance,ma,gain,cycles,ohms,ohm_m,omitted"
+pub const heading: Str = "spacing,level,a,b,m,n,tolerance,ma,gain,cycles,ohms,ohm_m,omitted"
 
 // Six decimals hold a reading's micro-ohms exactly.
-type Number = Decimal(6)
+pub type Number = Decimal(6)
 
 // What a resumed file held. A row that uses a stake beyond today's last is passed over.
 pub data Contents {
   saved: Saved = Map(),                       // the readings of today's plan
   beyond: List<(Combination, Reading)> = [],  // those that were passed over, in the table's order
   passed_over: Int = 0,                       // how many rows were, including omissions
-}
-
-fn label(combination: Combination, spacing: F64) -> Text {
-  [level, a, b, m, n] = combination.numbers()
-  "{spacing},{level},{a},{b},{m},{n}"
-}
-
-fn reading_row(combination: Combination, reading: Reading, spacing: F64) -> Text {
-  Reading { micro_ohms, current, gain, cycles, tolerance } = reading
-  ohm_meters = report.figure(reading.ohm_meters(combination, spacing))
-  "{label(combination, spacing)},{tolerance},{report.milliamps(current)},{gain.factor},{cycles},"
-    + "{Number.units(micro_ohms).text()},{ohm_meters},\n"
-}
-
-// Returns today's entry, unless the file already has a reading that it doesn't improve on.
-fn entry_to_save(entry: Entry, saved: Saved) -> Entry {
-  // A saved reading is never lost or altered, unless today's is tighter and replaces it.
-  claim if saved.get(entry.combination) is some(earlier) {
-    result.reading() is some(now)
-      and (now == earlier or (now.tolerance < earlier.tolerance and now == entry.reading()))
-  }
-
-  // Nor is today's work lost, and no reading is made up.
-  claim if entry.outcome is :reading(today) {
-    result.reading() is some(now) and now.tolerance <= today.tolerance
-  }
-
-  claim if not saved.has(entry.combination) { result == entry }
-
-  earlier = saved.get(entry.combination) else return entry
-  if entry.reading() is some(today) and today.tolerance < earlier.tolerance { return entry }
-  Entry { combination: entry.combination, started: none, outcome: :kept(earlier) }
-}
-
-// No reason has a comma or a quote in it, so no cell needs quotes.
-fn row(entry: Entry, saved: Saved, contacts: [Contact], spacing: F64) -> Text {
-  claim result.starts_with(label(entry.combination, spacing)) and result.ends_with("\n")
-  claim if entry_to_save(entry, saved).reading() is some(reading) {
-    result == reading_row(entry.combination, reading, spacing)
-  }
-
-  match entry_to_save(entry, saved).outcome {
-    :reading(reading) | :kept(reading) => reading_row(entry.combination, reading, spacing)
-    :omitted(reason) =>
-      "{label(entry.combination, spacing)},,,,,,,{report.explain(reason, contacts)}\n"
-  }
-}
-
-pub fn text(done: Survey, earlier: Contents, spacing: F64) -> Text {
-  // Each result has one row, in order, and then each reading that was passed over. There are no
-  // other rows.
-  claim result
-    == heading.bytes
-      + "\n"
-      + done.entries.flat_map(entry => row(entry, earlier.saved, done.contacts, spacing).bytes)
-      + earlier.beyond.flat_map(
-        ((combination, reading)) => reading_row(combination, reading, spacing).bytes
-      )
-
-  var file = heading + "\n"
-  for entry in done.entries { file.add(row(entry, earlier.saved, done.contacts, spacing)) }
-
-  // These stay, or a mistyped `stakes` would erase them for good.
-  for (combination, reading) in earlier.beyond {
-    file.add(reading_row(combination, reading, spacing))
-  }
-
-  file
-}
-
-// The heading is line 1.
-pub data Mistake { line_number: Int, message: Text }
-
-const columns = heading.count(",") + 1
-
-// A spreadsheet may have added zeros, as in 3.00.
-fn whole_number(cell: Str) -> Int? {
-  number = try Number.read(cell)
-  if number.units % 1_000_000 == 0 { number.units / 1_000_000 } else { none }
-}
-
-fn parse_numbers(cells: [Text]) -> [Int; 5]? {
-  var parsed = [0; 5]
-  for index, cell in cells { parsed[index] = try whole_number(cell) }
-  parsed
-}
-
-fn parse_tolerance(cell: Str) -> Percent {
-  in_range(whole_number(cell), min_percent, max_percent, "expected a tolerance, as a whole number")
-}
-
-fn parse_cycles(cell: Str) -> Int {
-  refusal = "expected a count of cycles, as a whole number"
-  in_range(whole_number(cell), agreeing_cycles, max_cycles, refusal)
-}
-
-fn parse_current(cell: Str) -> Current {
-  Current.all.first_where(current => Number.read(cell) == Number.units(current.microamps * 1000))
-    else fail BadLine { message: "the instrument has no such current" }
-}
-
-fn parse_gain(cell: Str) -> Gain {
-  Gain.all.first_where(gain => whole_number(cell) == gain.factor)
-    else fail BadLine { message: "the instrument has no such gain" }
-}
-
-fn parse_micro_ohms(cell: Str) -> Int {
-  if Number.read(cell) is some(ohms) and 0.000001 <= ohms <= 100_000 { return ohms.units }
-  fail BadLine { message: "expected ohms from 0.000001 to 100000, with at most six decimals" }
-}
-
-// Returns none for an omission.
-fn parse_reading(cells: [Text]) -> Reading? {
-  [tolerance, milliamps, gain, cycles, ohms, _, omitted] =
-    cells else panic("a row has every column")
-  if ohms.is_empty() { return none }
-  reading = Reading {
-    tolerance: parse_tolerance(tolerance),
-    current: parse_current(milliamps),
-    gain: parse_gain(gain),
-    cycles: parse_cycles(cycles),
-    micro_ohms: parse_micro_ohms(ohms),
-  }
-
-  if not omitted.is_blank() {
-    fail BadLine {
-      message: "a reading's omitted cell must be empty, since the file keeps no notes",
-    }
-  }
-
-  reading
-}
-
-// A spreadsheet writes a row that was cleared as just its commas.
-fn is_blank(cells: [Text]) -> Bool {
-  (cells.size == 1 or cells.size == columns) and cells.all(cell => cell.is_blank())
-}
-
-// Returns the combination that a row names, if it would be planned on the longest line.
-fn find_combination(given: [Int; 5], array: Array, levels: Level) -> Combination? {
-  claim every combination: Combination {
-    (result == combination)
-      == (combination.numbers() == given and plan.is_wanted(combination, array, 65_536, levels))
-  }
-
-  [level, a, b, _, _] = given
-  combination = try plan.position(array, levels, level, plan.stake_index(min(a, b)))
-  if combination.numbers() == given { combination } else { none }
-}
-
-fn parse_row(cells: [Text], array: Array, levels: Level, spacing: F64) -> (Combination, Reading?) {
-  if cells.size != columns {
-    fail BadLine { message: "expected {columns} fields, but there are {cells.size}" }
-  }
-
-  if cells[0].to_float() != spacing {
-    fail BadLine { message: "expected the site's spacing, which is {spacing}" }
-  }
-
-  if parse_numbers(cells[1..6]) is some(given)
-      and find_combination(given, array, levels) is some(combination) {
-    return (combination, parse_reading(cells[6..]))
-  }
-
-  fail BadLine { message: "this combination isn't in today's plan" }
-}
-
-// CSV lets a quoted cell span lines, but then a stray quote could hide the rows after it.
-const spans_lines: Str = "a quote isn't closed on this line, and a cell can't hold a line break"
-
-const line_breaks = ascii_set("\r\n")
-
-// Moves on to the next row that isn't blank, and returns whether there's one.
-fn next_row(edit reader: csv.Reader) -> Bool {
-  while reader.next() {
-    if reader.row.any(cell => cell.find_in(line_breaks) is not none) {
-      fail BadLine { message: spans_lines }
-    }
-
-    if not is_blank(reader.row) { return true }
-  }
-
-  false
-}
-
-spec fn holds_every_reading(contents: Contents) -> Bool {
-  every parse_row(_, _, _, _) returned parsed {
-    if parsed is (combination, some(reading)) {
-      contents.saved.get(combination) == reading or contents.beyond.has((combination, reading))
-    }
-  }
-}
-
-// Returns the file's readings. Its omissions are checked and then dropped, since they're surveyed
-// again, as if they had no row.
-pub fn parse(file: Str, array: Array, stakes: StakeCount, levels: Level, spacing: F64) -> Contents {
-  // A reading in `saved` is only written again if it's planned, so any other would be lost.
-  claim if succeeds {
-    every combination, _ in result.saved {
-      plan.combinations(array, stakes, levels).has(combination)
-    }
-  }
-
-  // The rest are of a longer line's plan, and need a stake that today's line doesn't have.
-  claim if succeeds {
-    every (combination, _) in result.beyond {
-      plan.is_wanted(combination, array, 65_536, levels)
-        and not plan.is_wanted(combination, array, stakes, levels)
-    }
-  }
-
-  // No row's reading is dropped or altered, however short today's line is.
-  claim if succeeds { holds_every_reading(result) }
-
-  var reader = csv.reader(file, ',')
-  has_rows = next_row(edit reader) catch _ { false }
-  if not has_rows or reader.row.size != columns or reader.row.join(",") != heading {
-    fail Mistake { line_number: 1, message: "expected the heading {heading}" }
-  }
-
-  skipped = reader.line - 1
-  var contents = Contents {}, listed = Set<Combination>()
-  {
-    while next_row(edit reader) {
-      invariant holds_every_reading(contents)
-      invariant every combination, _ in contents.saved { listed.has(combination) }
-
-      (combination, reading) = parse_row(reader.row, array, levels, spacing)
-      if listed.has(combination) {
-        fail BadLine { message: "this combination was already given" }
-      }
-
-      listed.add(combination)
-      if combination.rightmost() >= stakes {
-        contents.passed_over += 1
-        if reading is some(found) { contents.beyond.push((combination, found)) }
-      } else if reading is some(found) {
-        contents.saved[combination] = found
-      }
-    }
-  } catch e {
-    // The reader's line is where the row begins.
-    message: Text = match e {
-      BadLine(bad) => bad.message
-      csv.ParseError(bad) if bad.line > reader.line => spans_lines
-      csv.ParseError(bad) => "{bad.kind.message()}"
-    }
-
-    fail Mistake { line_number: reader.line - skipped, message }
-  }
-
-  contents.beyond.sort_by(((combination, _)) => combination.table_key())
-  contents
 }

@@ -1,42 +1,6 @@
 import ./samples { first_position, patchy_survey }
-
-test "each outcome has its row" {
-  expect text(samples.survey_of_each_outcome(), Contents {}, 1.0) == """
-    spacing,level,a,b,m,n,tolerance,ma,gain,cycles,ohms,ohm_m,omitted
-    1,1,1,4,2,3,7,0.2,256,4,15.915400,100.0,
-    1,1,1,4,2,3,7,0.2,256,4,15.915400,100.0,
-    1,1,1,4,2,3,,,,,,,stake 2 passed no current
-    1,1,1,4,2,3,,,,,,,stake 3 is too dry
-    1,1,1,4,2,3,,,,,,,the source couldn't hold its current
-    1,1,1,4,2,3,,,,,,,the voltage was too high for the meter
-    1,1,1,4,2,3,,,,,,,the signal was too weak
-    1,1,1,4,2,3,,,,,,,the voltage had the wrong sign
-    1,1,1,4,2,3,,,,,,,no agreement in 12 cycles
-
-    """
-}
-
-type MicroOhms = Int where 1 <= it <= 100_000_000_000
-type Cycles = Int where 3 <= it <= 12
-type Spacing = F64 where 0.01 <= it <= 1000.0
-
-test "any reading comes back just as it was saved" (
-  micro_ohms: MicroOhms,
-  current: Current,
-  gain: Gain,
-  cycles: Cycles,
-  tolerance: Percent,
-  spacing: Spacing,
-) {
-  reading = Reading { micro_ohms, current, gain, cycles, tolerance }
-  planned = plan.combinations(:wenner, 5, 8)
-  done = patchy_survey([
-    Entry { combination: planned[0], started: none, outcome: :omitted(:bad_contact(1)) },
-    Entry { combination: planned[1], started: 0, outcome: :reading(reading) },
-  ])
-  expect parse(text(done, Contents {}, spacing), :wenner, 5, 8, spacing)
-    == Contents { saved: Map.of_pairs([(planned[1], reading)]) }
-}
+import ./survey { Entry, Saved }
+import ./survey_writer
 
 fn parse_five(file: Str) -> Saved { parse(file, :wenner, 5, 8, 0.5).saved }
 
@@ -204,11 +168,12 @@ type Line =
 type Lines = List<Line> where it.size <= 6
 
 fn Line.written(self, combination: Combination) -> Text {
+  [level, a, b, m, n] = combination.numbers()
+  first_cells = "0.5,{level},{a},{b},{m},{n}"
   match self {
     :blank(typed) => typed.cell
-    :omission(ohm_m, omitted) => "{label(combination, 0.5)},,,,,,{ohm_m.cell},{omitted.cell}"
-    :reading(ohm_m, omitted) =>
-      "{label(combination, 0.5)},2,50,1,3,31.8,{ohm_m.cell},{omitted.cell}"
+    :omission(ohm_m, omitted) => "{first_cells},,,,,,{ohm_m.cell},{omitted.cell}"
+    :reading(ohm_m, omitted) => "{first_cells},2,50,1,3,31.8,{ohm_m.cell},{omitted.cell}"
   }
 }
 
@@ -276,7 +241,7 @@ test "a reading's row is refused if it has any text that a resume wouldn't write
       outcome: :kept(reading),
     })
 
-    written = csv.rows(text(patchy_survey(entries), contents, 0.5), ',')
+    written = csv.rows(survey_writer.text(patchy_survey(entries), contents, 0.5), ',')
     expect typed.is_blank()
       or (typed.to_float() is some(number) and written[1][column].to_float() == number)
   }
