@@ -78,13 +78,8 @@ fn read_saved(file: cli.File, options: Options, stakes: plan.StakeCount, spacing
   bytes = snapshot.bytes else fail BadInput { message: "{io.error(file.path(), :missing)}" }
 
   // Only the cells that aren't kept can hold anything but ASCII.
-  earlier = survey_reader.parse(
-    bytes.utf8_lossy(),
-    options.array,
-    stakes,
-    options.levels,
-    spacing,
-  ) catch e {
+  setup = survey_reader.Setup { array: options.array, stakes, levels: options.levels, spacing }
+  earlier = survey_reader.parse(bytes.utf8_lossy(), setup) catch e {
     fail BadInput { message: "{file}: line {e.line_number}: {e.message}" }
   }
 
@@ -99,13 +94,12 @@ fn prepare(options: Options, stakes: plan.StakeCount, spacing: F64) -> Start {
   claim if succeeds and options.resume is none { result.earlier == survey_file.Contents {} }
   claim if succeeds and options.save is not none { result.destination is :new_file(_) }
   claim if succeeds and options.resume is not none {
-    result.destination is :resumed(_, _)
-      and any survey_reader.parse(_, array, its_stakes, levels, _) returned earlier {
-        array == options.array
-          and its_stakes == stakes
-          and levels == options.levels
-          and identical(result.earlier, earlier)
-      }
+    result.destination is :resumed(_, _) and any survey_reader.parse(_, setup) returned earlier {
+      setup.array == options.array
+        and setup.stakes == stakes
+        and setup.levels == options.levels
+        and identical(result.earlier, earlier)
+    }
   }
 
   match (options.save, options.resume) {
@@ -196,7 +190,11 @@ fn main() -> u8 {
                 section_title(asked.array, given.spacing),
                 section.draw(surveyed, given.spacing),
                 report.watering(surveyed.contacts),
-                report.summary(surveyed, asked.resume is not none, start.earlier.passed_over),
+                report.summary(
+                  surveyed,
+                  asked.resume is not none,
+                  start.earlier.passed_over.row_count,
+                ),
               ].join("\n")
           }
         }
@@ -269,7 +267,7 @@ fn main() -> u8 {
     section_title(options.array, field.spacing),
     section.draw(done, field.spacing),
     report.watering(done.contacts),
-    report.summary(done, options.resume is not none, start.earlier.passed_over),
+    report.summary(done, options.resume is not none, start.earlier.passed_over.row_count),
   ].join("\n")
 
   // The file comes first, since printing to a closed pipe ends the program.

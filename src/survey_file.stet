@@ -9,9 +9,14 @@ pub const heading: Str = "spacing,level,a,b,m,n,tolerance,ma,gain,cycles,ohms,oh
 // Six decimals hold a reading's micro-ohms exactly.
 pub type Number = Decimal(6)
 
-// What a resumed file held. A row that uses a stake beyond today's last is passed over.
+// What a resumed file held. Its omissions are surveyed again, as if they had no row.
 pub data Contents {
-  saved: Saved = Map(),                       // the readings of today's plan
-  beyond: List<(Combination, Reading)> = [],  // those that were passed over, in the table's order
-  passed_over: Int = 0,                       // how many rows were, including omissions
+  saved: Saved = Map(),  // the readings of today's plan
+  passed_over: PassedOver = PassedOver {},
+}
+
+// The rows that use a stake beyond today's last.
+pub data PassedOver {
+  readings: List<(Combination, Reading)> = [],  // in the table's order
+  row_count: Int = 0,                           // including omissions
 }

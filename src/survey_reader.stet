@@ -6,6 +6,9 @@ import ./measure { Percent, Reading, agreeing_cycles, max_cycles, max_percent, m
 import ./plan { Array, Combination, Level, StakeCount }
 import ./survey_file { Contents, Number, heading }
 
+// What today's survey is asked for, which a file has to fit.
+pub data Setup { array: Array, stakes: StakeCount, levels: Level, spacing: F64 }
+
 // The heading is line 1.
 pub data Mistake { line_number: Int, message: Text }
 
@@ -86,17 +89,17 @@ fn find_combination(given: [Int; 5], array: Array, levels: Level) -> Combination
   if combination.numbers() == given { combination } else { none }
 }
 
-fn parse_row(cells: [Text], array: Array, levels: Level, spacing: F64) -> (Combination, Reading?) {
+fn parse_row(cells: [Text], setup: Setup) -> (Combination, Reading?) {
   if cells.size != columns {
     fail BadLine { message: "expected {columns} fields, but there are {cells.size}" }
   }
 
-  if cells[0].to_float() != spacing {
-    fail BadLine { message: "expected the site's spacing, which is {spacing}" }
+  if cells[0].to_float() != setup.spacing {
+    fail BadLine { message: "expected the site's spacing, which is {setup.spacing}" }
   }
 
   if parse_numbers(cells[1..6]) is some(given)
-      and find_combination(given, array, levels) is some(combination) {
+      and find_combination(given, setup.array, setup.levels) is some(combination) {
     return (combination, parse_reading(cells[6..]))
   }
 
@@ -108,9 +111,18 @@ const spans_lines: Str = "a quote isn't closed on this line, and a cell can't ho
 
 const line_breaks = ascii_set("\r\n")
 
+fn next_cells(edit reader: csv.Reader) -> Bool {
+  reader.next() catch e {
+    // A stray quote runs on to the next quote in the file, and the CSV may only go wrong there.
+    // That's past `reader.line`, where this row begins, but it's this row that needs mending.
+    if e.line > reader.line { fail BadLine { message: spans_lines } }
+    fail BadLine { message: "{e.kind.message()}" }
+  }
+}
+
 // Moves on to the next row that isn't blank, and returns whether there's one.
 fn next_row(edit reader: csv.Reader) -> Bool {
-  while reader.next() {
+  while next_cells(edit reader) {
     if reader.row.any(cell => cell.find_in(line_breaks) is not none) {
       fail BadLine { message: spans_lines }
     }
@@ -121,29 +133,67 @@ fn next_row(edit reader: csv.Reader) -> Bool {
   false
 }
 
+// Moves to the first row that isn't blank, which has to be the heading.
+fn read_heading(edit reader: csv.Reader) {
+  has_rows = next_row(edit reader) catch _ { false }
+  if not has_rows or reader.row.size != columns or reader.row.join(",") != heading {
+    fail Mistake { line_number: 1, message: "expected the heading {heading}" }
+  }
+}
+
+// Keeps a row's reading for today's survey, or passes the row over. `reading` is none for an
+// omission.
+fn add_row(edit contents: Contents, combination: Combination, reading: Reading?, stakes: Int) {
+  if combination.rightmost() >= stakes {
+    contents.passed_over.row_count += 1
+    if reading is some(found) { contents.passed_over.readings.push((combination, found)) }
+  } else if reading is some(found) {
+    contents.saved[combination] = found
+  }
+}
+
 spec fn holds_every_reading(contents: Contents) -> Bool {
-  every parse_row(_, _, _, _) returned parsed {
+  every parse_row(_, _) returned parsed {
     if parsed is (combination, some(reading)) {
-      contents.saved.get(combination) == reading or contents.beyond.has((combination, reading))
+      contents.saved.get(combination) == reading
+        or contents.passed_over.readings.has((combination, reading))
     }
   }
 }
 
-// Returns the file's readings. Its omissions are checked and then dropped, since they're surveyed
-// again, as if they had no row.
-pub fn parse(file: Str, array: Array, stakes: StakeCount, levels: Level, spacing: F64) -> Contents {
+// Reads the rows after the heading. If it fails, the reader is left at the row that's at fault.
+fn read_rows(edit reader: csv.Reader, setup: Setup) -> Contents {
+  var contents = Contents {}, listed = Set<Combination>()
+  while next_row(edit reader) {
+    invariant holds_every_reading(contents)
+    invariant every combination, _ in contents.saved { listed.has(combination) }
+
+    (combination, reading) = parse_row(reader.row, setup)
+    if listed.has(combination) {
+      fail BadLine { message: "this combination was already given" }
+    }
+
+    listed.add(combination)
+    add_row(edit contents, combination, reading, setup.stakes)
+  }
+
+  contents.passed_over.readings.sort_by(((combination, _)) => combination.table_key())
+  contents
+}
+
+pub fn parse(file: Str, setup: Setup) -> Contents {
   // A reading in `saved` is only written again if it's planned, so any other would be lost.
   claim if succeeds {
     every combination, _ in result.saved {
-      plan.combinations(array, stakes, levels).has(combination)
+      plan.combinations(setup.array, setup.stakes, setup.levels).has(combination)
     }
   }
 
   // The rest are of a longer line's plan, and need a stake that today's line doesn't have.
   claim if succeeds {
-    every (combination, _) in result.beyond {
-      plan.is_wanted(combination, array, 65_536, levels)
-        and not plan.is_wanted(combination, array, stakes, levels)
+    every (combination, _) in result.passed_over.readings {
+      plan.is_wanted(combination, setup.array, 65_536, setup.levels)
+        and not plan.is_wanted(combination, setup.array, setup.stakes, setup.levels)
     }
   }
 
@@ -151,42 +201,11 @@ pub fn parse(file: Str, array: Array, stakes: StakeCount, levels: Level, spacing
   claim if succeeds { holds_every_reading(result) }
 
   var reader = csv.reader(file, ',')
-  has_rows = next_row(edit reader) catch _ { false }
-  if not has_rows or reader.row.size != columns or reader.row.join(",") != heading {
-    fail Mistake { line_number: 1, message: "expected the heading {heading}" }
+  read_heading(edit reader)
+
+  // A message counts the heading as line 1, even if blank lines come before it.
+  lines_before_heading = reader.line - 1
+  read_rows(edit reader, setup) catch e {
+    fail Mistake { line_number: reader.line - lines_before_heading, message: e.message }
   }
-
-  skipped = reader.line - 1
-  var contents = Contents {}, listed = Set<Combination>()
-  {
-    while next_row(edit reader) {
-      invariant holds_every_reading(contents)
-      invariant every combination, _ in contents.saved { listed.has(combination) }
-
-      (combination, reading) = parse_row(reader.row, array, levels, spacing)
-      if listed.has(combination) {
-        fail BadLine { message: "this combination was already given" }
-      }
-
-      listed.add(combination)
-      if combination.rightmost() >= stakes {
-        contents.passed_over += 1
-        if reading is some(found) { contents.beyond.push((combination, found)) }
-      } else if reading is some(found) {
-        contents.saved[combination] = found
-      }
-    }
-  } catch e {
-    // The reader's line is where the row begins.
-    message: Text = match e {
-      BadLine(bad) => bad.message
-      csv.ParseError(bad) if bad.line > reader.line => spans_lines
-      csv.ParseError(bad) => "{bad.kind.message()}"
-    }
-
-    fail Mistake { line_number: reader.line - skipped, message }
-  }
-
-  contents.beyond.sort_by(((combination, _)) => combination.table_key())
-  contents
 }

@@ -2,7 +2,11 @@ import ./samples { first_position, patchy_survey }
 import ./survey { Entry, Saved }
 import ./survey_writer
 
-fn parse_five(file: Str) -> Saved { parse(file, :wenner, 5, 8, 0.5).saved }
+fn wenner(stakes: StakeCount, levels: Level = 8) -> Setup {
+  Setup { array: :wenner, stakes, levels, spacing: 0.5 }
+}
+
+fn parse_five(file: Str) -> Saved { parse(file, wenner(5)).saved }
 
 const good_row: Str = "0.5,1,1,4,2,3,2,0.5,4,3,31.800000,99.90,"
 
@@ -124,8 +128,9 @@ test "a row beyond the last stake is refused for all that any other is" {
 
 test "a row is passed over however many levels are asked for" {
   file = "{heading}\n0.5,21845,1,65536,21846,43691,,,,,,,\n"
-  expect parse(file, :wenner, 65_535, Int.max_value(), 0.5) == Contents { passed_over: 1 }
-  expect parse(file, :wenner, 65_536, Int.max_value(), 0.5) == Contents {}
+  expect parse(file, wenner(65_535, levels: Int.max_value()))
+    == Contents { passed_over: survey_file.PassedOver { row_count: 1 } }
+  expect parse(file, wenner(65_536, levels: Int.max_value())) == Contents {}
 }
 
 test "a wrong heading is refused" {
@@ -186,18 +191,18 @@ test "a file is read as each of its lines would be alone" (lines: Lines, has_crl
 
   var expected = Contents {}
   for index, one in rows {
-    alone = parse(heading + end + one, :wenner, 6, 1, 0.5) catch _ {
-      expect parse(file, :wenner, 6, 1, 0.5) fails Mistake { line_number, .. }
+    alone = parse(heading + end + one, wenner(6, levels: 1)) catch _ {
+      expect parse(file, wenner(6, levels: 1)) fails Mistake { line_number, .. }
         and line_number == index + 2
       return
     }
 
     for combination, reading in alone.saved { expected.saved[combination] = reading }
-    expected.beyond.extend(alone.beyond)
-    expected.passed_over += alone.passed_over
+    expected.passed_over.readings.extend(alone.passed_over.readings)
+    expected.passed_over.row_count += alone.passed_over.row_count
   }
 
-  expect parse(file, :wenner, 6, 1, 0.5) == expected
+  expect parse(file, wenner(6, levels: 1)) == expected
 }
 
 test "a line break is refused in any cell, at the line where its row begins" {
@@ -230,7 +235,7 @@ test "a reading's row is refused if it has any text that a resume wouldn't write
   for column, name in heading.split(',').list() {
     if name == "ohm_m" { continue }
     file = "{heading}\n{replace_cell(on_stakes_2_to_5, name, quoted(typed))}\n"
-    contents = parse(file, :wenner, if is_beyond { 4 } else { 5 }, 8, 0.5) catch e {
+    contents = parse(file, wenner(if is_beyond { 4 } else { 5 })) catch e {
       expect e.line_number == 2
       continue
     }

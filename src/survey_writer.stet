@@ -52,22 +52,22 @@ fn row(entry: Entry, saved: Saved, contacts: [Contact], spacing: F64) -> Text {
   }
 }
 
-pub fn text(done: Survey, earlier: Contents, spacing: F64) -> Text {
+pub fn text(done: Survey, resumed: Contents, spacing: F64) -> Text {
   // Each result has one row, in order, and then each reading that was passed over. There are no
   // other rows.
   claim result
     == heading.bytes
       + "\n"
-      + done.entries.flat_map(entry => row(entry, earlier.saved, done.contacts, spacing).bytes)
-      + earlier.beyond.flat_map(
+      + done.entries.flat_map(entry => row(entry, resumed.saved, done.contacts, spacing).bytes)
+      + resumed.passed_over.readings.flat_map(
         ((combination, reading)) => reading_row(combination, reading, spacing).bytes
       )
 
   var file = heading + "\n"
-  for entry in done.entries { file.add(row(entry, earlier.saved, done.contacts, spacing)) }
+  for entry in done.entries { file.add(row(entry, resumed.saved, done.contacts, spacing)) }
 
   // These stay, or a mistyped `stakes` would erase them for good.
-  for (combination, reading) in earlier.beyond {
+  for (combination, reading) in resumed.passed_over.readings {
     file.add(reading_row(combination, reading, spacing))
   }
 

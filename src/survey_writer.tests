@@ -1,6 +1,6 @@
 import ./instrument { Current, Gain }
 import ./samples { patchy_survey }
-import ./survey_reader { parse }
+import ./survey_reader { Setup, parse }
 
 test "each outcome has its row" {
   expect text(samples.survey_of_each_outcome(), Contents {}, 1.0) == """
@@ -36,6 +36,7 @@ test "any reading comes back just as it was saved" (
     Entry { combination: planned[0], started: none, outcome: :omitted(:bad_contact(1)) },
     Entry { combination: planned[1], started: 0, outcome: :reading(reading) },
   ])
-  expect parse(text(done, Contents {}, spacing), :wenner, 5, 8, spacing)
+  setup = Setup { array: :wenner, stakes: 5, levels: 8, spacing }
+  expect parse(text(done, Contents {}, spacing), setup)
     == Contents { saved: Map.of_pairs([(planned[1], reading)]) }
 }
