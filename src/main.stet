@@ -149,10 +149,6 @@ fn print_unsaved(printout: Str, reason: io.Error) -> u8 {
   io.report(3, "wallsurvey: the survey couldn't be saved: {reason}")
 }
 
-fn section_title(array: plan.Array, spacing: F64) -> Text {
-  "{array.title} section, with stakes {spacing} m apart. W marks one to water.\n"
-}
-
 fn main() -> u8 {
   // There's one survey, with the rest and the tolerance that the user asked for.
   claim survey.run.calls.size <= 1
@@ -187,7 +183,7 @@ fn main() -> u8 {
             io.printed()
               == [
                 report.readings(surveyed, given.spacing),
-                section_title(asked.array, given.spacing),
+                section.title(asked.array, given.spacing),
                 section.draw(surveyed, given.spacing),
                 report.watering(surveyed.contacts),
                 report.summary(
@@ -264,7 +260,7 @@ fn main() -> u8 {
 
   printout = [
     report.readings(done, field.spacing),
-    section_title(options.array, field.spacing),
+    section.title(options.array, field.spacing),
     section.draw(done, field.spacing),
     report.watering(done.contacts),
     report.summary(done, options.resume is not none, start.earlier.passed_over.row_count),

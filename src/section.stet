@@ -2,6 +2,7 @@
 //
 // A stake is two columns wide, so that a cell can be centered under a stake or between two.
 import ./contact { Contact }
+import ./plan { Array }
 import ./report { figure }
 import ./survey { Entry, Survey }
 
@@ -71,6 +72,10 @@ fn stake_row(contacts: [Contact]) -> List<Char> {
 fn depth_label(meters: F64) -> Text {
   label = "{meters.to_fixed(2)} m"
   if label.size <= label_width { label } else { "{(meters / 1000.0).to_fixed(1)} km" }
+}
+
+pub fn title(array: Array, spacing: F64) -> Text {
+  "{array.title} section, with stakes {spacing} m apart. W marks one to water.\n"
 }
 
 pub fn draw(done: Survey, spacing: F64) -> Text {
