@@ -1,5 +1,8 @@
 // What reading a site and reading a saved file have in common.
 
+// Why a site or a file is refused, in the words that the user sees.
+pub data BadInput { message: Text }
+
 // Says what's wrong with a line. The reader that catches it adds the line's number.
 pub data BadLine { message: Text }
 

@@ -1,27 +1,27 @@
 // wallsurvey [OPTIONS] SITE
 //
-// Reads a site file, surveys it with a simulated instrument, and prints what was found.
+// Reads a site file, surveys it with a simulated instrument, and prints what was found. With
+// --save it also writes the survey to a new file, and with --resume it continues the one in a file.
 import cli
-import file_changes { Snapshot }
 import io
 import system
+import ./input { BadInput }
 import ./instrument { Instrument }
 import ./measure
 import ./plan
 import ./report
+import ./saving
 import ./section
 import ./simulator { Simulator }
 import ./site
 import ./survey
-import ./survey_file
-import ./survey_reader
-import ./survey_writer
+import ./survey_reader { Setup }
 
 // survey.run proves the safety rules, so nothing else may reach the instrument.
 claim never uses Instrument except [survey.run]
 
 // Nothing else changes a file.
-claim never uses files except [files.read, save]
+claim never uses files except [files.read, saving.save]
 
 // Surveys a simulated row of stakes for buried walls.
 data Options {
@@ -46,10 +46,6 @@ Options is cli.Cli {
 // A day is far more than a stake needs, and keeps the longest survey's clock from overflowing.
 type RestSeconds = Int where 0 <= it <= 86_400
 
-data BadInput { message: Text }
-
-fn BadInput.report(self) -> u8 { io.report(2, "wallsurvey: {system.unquoted_line(@message)}") }
-
 fn read_site(file: cli.FileOrDash) -> site.Site {
   bytes = io.reader_or_stdin(file.path()).read_all() catch e { fail BadInput { message: "{e}" } }
 
@@ -60,83 +56,8 @@ fn read_site(file: cli.FileOrDash) -> site.Site {
   }
 }
 
-fn refuse_existing(file: cli.File) {
-  // If it can't even be looked for, the save will fail and say why. A save never replaces a file.
-  is_taken = io.exists(file.path()) catch _ { false }
-  if is_taken {
-    fail BadInput { message: "{file} already exists, and --save only makes a new file" }
-  }
-}
-
-// Where a survey is written. A resumed file's snapshot is what it held before the survey.
-type Destination = nowhere | new_file(cli.File) | resumed(cli.File, Snapshot)
-
-data Start { destination: Destination, earlier: survey_file.Contents = survey_file.Contents {} }
-
-fn read_saved(file: cli.File, options: Options, stakes: plan.StakeCount, spacing: F64) -> Start {
-  snapshot = file_changes.snapshot(file.path()) catch e { fail BadInput { message: "{e}" } }
-  bytes = snapshot.bytes else fail BadInput { message: "{io.error(file.path(), :missing)}" }
-
-  // Only the cells that aren't kept can hold anything but ASCII.
-  setup = survey_reader.Setup { array: options.array, stakes, levels: options.levels, spacing }
-  earlier = survey_reader.parse(bytes.utf8_lossy(), setup) catch e {
-    fail BadInput { message: "{file}: line {e.line_number}: {e.message}" }
-  }
-
-  Start { destination: :resumed(file, snapshot), earlier }
-}
-
-fn prepare(options: Options, stakes: plan.StakeCount, spacing: F64) -> Start {
-  claim if options.save is none and options.resume is none {
-    succeeds and result.destination is :nowhere
-  }
-
-  claim if succeeds and options.resume is none { result.earlier == survey_file.Contents {} }
-  claim if succeeds and options.save is not none { result.destination is :new_file(_) }
-  claim if succeeds and options.resume is not none {
-    result.destination is :resumed(_, _) and any survey_reader.parse(_, setup) returned earlier {
-      setup.array == options.array
-        and setup.stakes == stakes
-        and setup.levels == options.levels
-        and identical(result.earlier, earlier)
-    }
-  }
-
-  match (options.save, options.resume) {
-    (none, none) => Start { destination: :nowhere }
-    (some(file), none) => {
-      refuse_existing(file)
-      Start { destination: :new_file(file) }
-    }
-    (none, some(file)) => read_saved(file, options, stakes, spacing)
-    (some(new), some(resumed)) => fail BadInput {
-      message: "--save {new} and --resume {resumed} can't be used together",
-    }
-  }
-}
-
-// Each of these writes is all or nothing, and fails if something else has written the file since
-// the survey began, since that may have added readings.
-fn save(start: Start, done: survey.Survey, spacing: F64) {
-  claim never uses files except [io.save_new, Snapshot.replace_if_unchanged]
-  claim if succeeds {
-    match start.destination {
-      :nowhere => io.save_new never called and Snapshot.replace_if_unchanged never called
-      :new_file(_) => any io.save_new(_, written, _) returned _ {
-        written == survey_writer.text(done, start.earlier, spacing)
-      }
-      :resumed(_, _) => any Snapshot.replace_if_unchanged(_, _, written, _) returned _ {
-        written == survey_writer.text(done, start.earlier, spacing)
-      }
-    }
-  }
-
-  match start.destination {
-    :nowhere => {}
-    :new_file(file) => io.save_new(file.path(), survey_writer.text(done, start.earlier, spacing))
-    :resumed(file, snapshot) =>
-      snapshot.replace_if_unchanged(file.path(), survey_writer.text(done, start.earlier, spacing))
-  }
+fn report_refusal(reason: BadInput) -> u8 {
+  io.report(2, "wallsurvey: {system.unquoted_line(reason.message)}")
 }
 
 fn report_lost_output(reason: io.Error) -> u8 {
@@ -179,18 +100,14 @@ fn main() -> u8 {
     any read_site returned given {
       any survey.run returned surveyed {
         any cli.read<Options> returned asked {
-          any prepare(_, _, _) returned start {
+          any saving.open(_, _, _) returned destination {
             io.printed()
               == [
                 report.readings(surveyed, given.spacing),
                 section.title(asked.array, given.spacing),
                 section.draw(surveyed, given.spacing),
                 report.watering(surveyed.contacts),
-                report.summary(
-                  surveyed,
-                  asked.resume is not none,
-                  start.earlier.passed_over.row_count,
-                ),
+                report.summary(surveyed, destination.resumed_contents()),
               ].join("\n")
           }
         }
@@ -210,23 +127,28 @@ fn main() -> u8 {
     }
   }
 
-  // Which rows are passed over goes by the user's array and levels, and the site's stakes.
-  claim before prepare(its_options, stakes, _) {
-    any cli.read<Options> returned asked { identical(its_options, asked) }
-      and any read_site returned given { stakes == given.stakes }
+  // The file is the one in the options. Which of its rows are passed over goes by the user's array
+  // and levels, and the site's stakes.
+  claim before saving.open(save, resume, setup) {
+    any cli.read<Options> returned asked {
+      identical(save, asked.save)
+        and identical(resume, asked.resume)
+        and setup.array == asked.array
+        and setup.levels == asked.levels
+    } and any read_site returned given { setup.stakes == given.stakes }
   }
 
   // The survey and the file start from the same saved readings, which were read for this plan.
   claim before survey.run(_, planned, saved, _, _) {
-    any prepare(asked, stakes, _) returned start {
-      planned == plan.combinations(asked.array, stakes, asked.levels)
-        and identical(saved, start.earlier.saved)
+    any saving.open(_, _, setup) returned destination {
+      planned == plan.combinations(setup.array, setup.stakes, setup.levels)
+        and identical(saved, destination.contents().saved)
     }
   }
 
-  claim before save(start, done, spacing) {
-    any prepare(_, _, its_spacing) returned prepared {
-      identical(start, prepared) and identical(spacing, its_spacing)
+  claim before saving.save(destination, done, spacing) {
+    any saving.open(_, _, setup) returned opened {
+      identical(destination, opened) and identical(spacing, setup.spacing)
     }
       and any survey.run returned surveyed { done == surveyed }
       and any read_site returned given { identical(spacing, given.spacing) }
@@ -234,28 +156,37 @@ fn main() -> u8 {
 
   // A refusal comes before anything is surveyed, saved or reported.
   claim if result == 2 {
-    survey.run never called and save never called and io.with_stdout never called
+    survey.run never called and saving.save never called and io.with_stdout never called
   }
 
   // The file is saved before the report is tried. If it can't be, the exit code is 3.
-  claim before io.with_stdout(_) { save returned _ }
-  claim if save failed _ { result == 3 }
+  claim before io.with_stdout(_) { saving.save returned _ }
+  claim if saving.save failed _ { result == 3 }
 
   // Nothing else stops it.
   claim if result == 2 {
-    cli.read<Options> failed _ or read_site failed _ or prepare failed _
+    cli.read<Options> failed _ or read_site failed _ or saving.open failed _
   }
 
-  claim if result == 3 { io.with_stdout failed _ or save failed _ }
+  claim if result == 3 { io.with_stdout failed _ or saving.save failed _ }
 
   options = cli.read<Options>("wallsurvey") catch e { return cli.report(e) }
-  field = read_site(options.site) catch e { return e.report() }
+  field = read_site(options.site) catch e { return report_refusal(e) }
   planned = plan.combinations(options.array, field.stakes, options.levels)
-  start = prepare(options, field.stakes, field.spacing) catch e { return e.report() }
+  setup = Setup {
+    array: options.array,
+    stakes: field.stakes,
+    levels: options.levels,
+    spacing: field.spacing,
+  }
+
+  destination = saving.open(options.save, options.resume, setup) catch e {
+    return report_refusal(e)
+  }
 
   rest = options.rest * 1000
   done = with Instrument = Simulator(field, rest) {
-    survey.run(field.stakes, planned, start.earlier.saved, rest, options.tolerance)
+    survey.run(field.stakes, planned, destination.contents().saved, rest, options.tolerance)
   }
 
   printout = [
@@ -263,11 +194,11 @@ fn main() -> u8 {
     section.title(options.array, field.spacing),
     section.draw(done, field.spacing),
     report.watering(done.contacts),
-    report.summary(done, options.resume is not none, start.earlier.passed_over.row_count),
+    report.summary(done, destination.resumed_contents()),
   ].join("\n")
 
   // The file comes first, since printing to a closed pipe ends the program.
-  save(start, done, field.spacing) catch e { return print_unsaved(printout, e) }
+  saving.save(destination, done, field.spacing) catch e { return print_unsaved(printout, e) }
   io.with_stdout(add => add(printout)) catch e { return report_lost_output(e) }
 
   if done.reading_count() == 0 { return io.report(1, "wallsurvey: no reading could be taken") }

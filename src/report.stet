@@ -4,6 +4,7 @@ import ./instrument { Current, Millis }
 import ./measure { Omission }
 import ./plan { Combination, Stake, stake_number }
 import ./survey { Entry, Reason, Survey }
+import ./survey_file { Contents }
 
 // Shows four digits, or more for a whole number that needs them.
 pub fn figure(value: F64) -> Text {
@@ -146,11 +147,12 @@ pub fn watering(contacts: [Contact]) -> Text {
   if lines.is_empty() { "No stake needs watering.\n" } else { "Water these stakes:\n{lines}" }
 }
 
-pub fn summary(done: Survey, is_resumed: Bool, passed_over: Int) -> Text {
+// `resumed` is none unless the survey was a resume.
+pub fn summary(done: Survey, resumed: read Contents?) -> Text {
   (planned, taken, kept) = (done.entries.size, done.reading_count(), done.kept_count())
-  kept_part = if is_resumed { " {kept} kept," } else { "" }
-  passed_line = if passed_over > 0 {
-    "Passed over {passed_over} of the file's rows, beyond stake {done.contacts.size}.\n"
+  kept_part = if resumed is none { "" } else { " {kept} kept," }
+  passed_line = if resumed?.passed_over.row_count is some(count) and count > 0 {
+    "Passed over {count} of the file's rows, beyond stake {done.contacts.size}.\n"
   } else {
     ""
   }

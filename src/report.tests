@@ -22,7 +22,7 @@ test "each outcome has its row" {
         1     1     4     2     3  0:00:00  omitted: no agreement in 12 cycles
 
     """
-  expect summary(done, true, 0).starts_with("9 planned, 1 kept, 1 read, 7 omitted.\nIt took")
+  expect summary(done, Contents {}).starts_with("9 planned, 1 kept, 1 read, 7 omitted.\nIt took")
 }
 
 test "every stake that isn't good is listed for watering" {
