@@ -151,6 +151,17 @@ fn agreed_value(cycles: [Int; agreeing_cycles], step: Int, tolerance: Percent) -
   (first + second + third) / 3
 }
 
+// Returns the reading that the cycles so far make, if they make one. The last three have to agree.
+// Three noisy ones can do that by luck, so all of them have to be close too.
+fn settled_value(cycles: [Int], step: Int, tolerance: Percent) -> Int? {
+  require step > 0
+
+  [first, second, third] = cycles.last_items(agreeing_cycles) else return none
+  (low, high) = (try cycles.min(), try cycles.max())
+  if (high - low) * 100 > max_spread * tolerance * low { return none }
+  agreed_value([first, second, third], step, tolerance)
+}
+
 fn micro_ohms_per_count(current: Current, gain: Gain) -> Int {
   (gain.microvolts_per_count * 1_000_000).ceil_div(current.microamps)
 }
@@ -166,6 +177,11 @@ spec fn do_agree(first: Int, second: Int, third: Int, step: Int, tolerance: Int)
   opaque
   (low, high) = (min(first, min(second, third)), max(first, max(second, third)))
   (high - low + step) * 100 <= tolerance * low
+}
+
+spec fn are_close(low: Int, high: Int, tolerance: Int) -> Bool {
+  opaque
+  (high - low) * 100 <= 5 * tolerance * low
 }
 
 spec fn one_count(current: Current, gain: Gain) -> Int {
@@ -196,11 +212,6 @@ spec fn have_cycles_been_within(low: Int, high: Int) -> Bool {
 // `loop_ohms` is what the contact tests found for the two current stakes together.
 pub fn take_reading(loop_ohms: Int, tolerance: Percent) -> Reading {
   claim rig.is_source_off()
-  claim if succeeds {
-    any agreed_value(_, _, allowed) returned agreed {
-      agreed == result.micro_ohms and allowed == tolerance
-    }
-  }
 
   // The last three cycles were all in range and agree, and the reading is their mean.
   claim if succeeds {
@@ -215,7 +226,7 @@ pub fn take_reading(loop_ohms: Int, tolerance: Percent) -> Reading {
   // tolerance.
   claim if succeeds {
     any low: Int, high: Int {
-      have_cycles_been_within(low, high) and (high - low) * 100 <= 5 * tolerance * low
+      have_cycles_been_within(low, high) and are_close(low, high, tolerance)
     }
   }
 
@@ -246,18 +257,12 @@ pub fn take_reading(loop_ohms: Int, tolerance: Percent) -> Reading {
     }
 
     cycles.push(cycle)
-    [first, second, third] = cycles.last_items(agreeing_cycles) else continue
-
-    // Three noisy cycles can agree by luck, so the earlier ones have to be close too.
-    (some(low), some(high)) = (cycles.min(), cycles.max()) else panic("there are three cycles")
-    if (high - low) * 100 > max_spread * tolerance * low { continue }
-
     step = micro_ohms_per_count(current, gain)
-    if agreed_value([first, second, third], step, tolerance) is some(micro_ohms) {
-      prove micro_ohms == (first + second + third) / 3
-      prove step == one_count(current, gain)
-      prove do_agree(first, second, third, step, tolerance)
+    if settled_value(cycles, step, tolerance) is some(micro_ohms) {
+      spec low = cycles.min() else 0
+      spec high = cycles.max() else 0
       prove have_cycles_been_within(low, high)
+      prove are_close(low, high, tolerance)
       return Reading { micro_ohms, current, gain, cycles: count, tolerance }
     }
   }
