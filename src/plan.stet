@@ -83,14 +83,7 @@ spec fn left_end(combination: Combination) -> Int {
 
 // Returns every position of the array that fits on the line, level by level and from left to right.
 pub fn combinations(array: Array, stakes: StakeCount, levels: Level) -> List<Combination> {
-  claim every planned in result { planned.rightmost() < stakes and planned.level <= levels }
-
-  // Nothing is planned twice.
-  claim every i in 0..result.size {
-    every j in 0..i { result[j] != result[i] }
-  }
-
-  // No position is left out, and nothing else is planned.
+  // No position is left out or planned twice, and nothing else is planned.
   claim every combination: Combination {
     result.count_of(combination)
       == if is_wanted(combination, array, stakes, levels) { 1 } else { 0 }
