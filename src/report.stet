@@ -151,8 +151,9 @@ pub fn watering(contacts: [Contact]) -> Text {
 pub fn summary(done: Survey, resumed: read Contents?) -> Text {
   (planned, taken, kept) = (done.entries.size, done.reading_count(), done.kept_count())
   kept_part = if resumed is none { "" } else { " {kept} kept," }
-  passed_line = if resumed?.passed_over.row_count is some(count) and count > 0 {
-    "Passed over {count} of the file's rows, beyond stake {done.contacts.size}.\n"
+  passed_over = resumed?.passed_over.row_count else 0
+  passed_line = if passed_over > 0 {
+    "Passed over {passed_over} of the file's rows, beyond stake {done.contacts.size}.\n"
   } else {
     ""
   }

@@ -53,8 +53,9 @@ fn Site.add_wall(edit self, wall: Wall) {
   @walls.push(wall)
 }
 
-fn Site.set_contact(edit self, number: Str, ohms: Str) {
-  stake = u16(plan.stake_index(in_range(number.to_int(), 1, @stakes, "expected a stake,")))
+fn Site.set_contact(edit self, word: Str, ohms: Str) {
+  number = in_range(word.to_int(), 1, @stakes, "expected a stake,")
+  stake = u16(plan.stake_index(number))
   if @contact_ohms.has(stake) { fail BadLine { message: "this stake was already given" } }
   @contact_ohms[stake] = if ohms == "loose" { F64.infinity() } else { Quantity.contact.parse(ohms) }
 }

@@ -111,6 +111,7 @@ const spans_lines: Str = "a quote isn't closed on this line, and a cell can't ho
 
 const line_breaks = ascii_set("\r\n")
 
+// Moves on to the next row, like `reader.next`, but words a mistake in the CSV for the user.
 fn next_cells(edit reader: csv.Reader) -> Bool {
   reader.next() catch e {
     // A stray quote runs on to the next quote in the file, and the CSV may only go wrong there.
