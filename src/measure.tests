@@ -149,7 +149,7 @@ test "a stake that comes loose during a reading spoils it" with Instrument = Sim
 type Signal = level | just_above | far_above | widest | too_wide | zero | negative | out_of_range
 type Signals = List<Signal> where it.size <= 12
 
-// The rules in NOTES.md, in counts, for cycles at 50 mA that begin with a gain of 4.
+// The rules in README.md and NOTES.md, in counts, for cycles at 50 mA that begin with a gain of 4.
 fn plain_reading(signals: [Counts], tolerance: Int) -> Reading {
   var gain = Gain.x4, kept = List<Int>()
   for index, counts in signals {
